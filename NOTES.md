@@ -1,0 +1,20 @@
+# Notes
+
+## Open questions about the spec
+- **Does a jump include its mirror images?** The spec only calls jumps reversible. So `1,2` is that
+  vector and its reverse, and nothing more. `1:2` is the chess convention, with all eight directions.
+- **What counts as "one extra jump"?** Taken as one vector and its reverse. So the dabbaba (`0:2`)
+  gets no suggestion, although `0:1`, which is two vectors, would join its classes.
+- **How is a board supplied?** Taken as either a size or a drawing, which may have holes. The rim of
+  a hole counts as an edge.
+- **Cut off from where?** Taken as relative to a starting square: a square is cut off if the piece
+  could reach it from there on the endless board, but can't on this one.
+
+## Rules that must always hold
+1. If I'm told that a square can never be reached, I get a divisibility reason that is true of every
+   jump and false of that square. Any other square really can be reached.
+2. Two pieces that reach the same squares get the same basis, and it reaches just those squares.
+3. Two squares have the same color exactly when the piece can get from one to the other.
+4. Every route uses only my piece's jumps, and lands only on squares of my board.
+5. No route is shorter than the one that I'm given, and I'm told there's none only if there's none.
+6. A suggested jump really joins all the classes, and I get one whenever one exists.
