@@ -1,0 +1,44 @@
+// The command line. Only this module reads or writes anything.
+import cli
+import io
+import system
+import ./piece { Leaper, Vector }
+import ./report { Answer }
+
+// Finds where a jumping piece can go.
+// A JUMP is X,Y for one vector, M:N for that leap in all eight directions, or a name such as
+// knight. Every jump can also be made in reverse.
+type Command =
+  | describe(jump: Words)  // say what the piece can reach on the endless board
+
+Command is cli.Cli
+
+type Words = List<Text> where it.size > 0
+
+// Something that the user gave can't be used.
+type BadInput { message: Text }
+
+fn read_jumps(words: [Text]) -> List<Vector> {
+  piece.parse_jumps(words) catch e {
+    names = Leaper.all.map(leaper => leaper.name).join(", ")
+    fail BadInput {
+      message: "\"{e.word}\" isn't a jump: write X,Y or M:N in 64-bit integers, or one of {names}",
+    }
+  }
+}
+
+fn run(command: Command) -> Answer {
+  match command {
+    :describe(words) => report.describe(read_jumps(words))
+  }
+}
+
+fn main() -> u8 {
+  command = cli.read<Command>("leaper") catch e { return cli.report(e) }
+  answer = run(command) catch e {
+    return io.report(2, "leaper: {system.unquoted_line(e.message)}")
+  }
+
+  io.write_stdout(answer.text) catch e { return io.report(3, "leaper: output was lost: {e}") }
+  if answer.is_negative { 1 } else { 0 }
+}

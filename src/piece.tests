@@ -1,0 +1,25 @@
+fn jumps_of(words: [Text]) -> Text { parse_jumps(words).map(jump => "{jump}").join(" ") }
+
+test "a vector is one jump, and a leap or a name has every direction" {
+  expect jumps_of(["-3,1"]) == "-3,1"
+  expect jumps_of(["1:2"]) == "1,2 1,-2 2,1 2,-1"
+  expect jumps_of(["knight"]) == jumps_of(["1:2"])
+  expect jumps_of(["wazir", "ferz"]) == "0,1 1,0 1,1 1,-1"
+}
+
+test "a jump that is repeated or reversed counts once" {
+  expect jumps_of(["1,2", "-1,-2", "1,2", "0:0"]) == "1,2 0,0"
+}
+
+test "anything else is refused" {
+  word = each("", "1", "1,", ",1", "1,2,3", "1:2,3", "1.5,2", "rook", "1, 2")
+  expect jumps_of([word]) fails UnknownJump { .. }
+}
+
+test "a number has to fit in 64 bits, and so does its negative" {
+  expect jumps_of(["-9223372036854775807,0"]) == "-9223372036854775807,0"
+  expect jumps_of(["-9223372036854775808,0"]) fails UnknownJump { .. }
+  expect jumps_of(["0,9223372036854775808"]) fails UnknownJump { .. }
+}
+
+test "a printed vector reads back" (vector: Vector) { expect parse_vector("{vector}") == vector }
