@@ -6,6 +6,9 @@ pub fn whole(n: Int) -> Integer { Integer.from_int(n) }
 // Divides, rounding down. Dividing by 0 leaves all of n as the remainder, so that the only multiple
 // of 0 is 0.
 pub fn divide(n: Integer, divisor: Integer) -> Division {
+  claim n.value() == result.quotient.value() * divisor.value() + result.remainder.value()
+  claim if divisor.value() > 0 { 0 <= result.remainder.value() < divisor.value() }
+
   n.div_rem_floor(divisor) else Division { quotient: whole(0), remainder: n }
 }
 
@@ -21,6 +24,14 @@ pub data Bezout {
 
 // Euclid's extended algorithm. Division toward 0 gives the smallest weights whatever the signs are.
 pub fn bezout(a: Integer, b: Integer) -> Bezout {
+  claim result.gcd.value() >= 0
+  claim a.value() == result.gcd.value() * result.a_part.value()
+  claim b.value() == result.gcd.value() * result.b_part.value()
+  claim result.a_weight.value() * result.a_part.value()
+      + result.b_weight.value() * result.b_part.value()
+    == 1
+  claim if b.value() == 0 { result.b_weight.value() == 0 and result.b_part.value() == 0 }
+
   division = a.div_rem_truncated(b) else {
     sign = whole(if a.negative { -1 } else { 1 })
     return Bezout {

@@ -1,0 +1,167 @@
+part of lattice
+
+// The lattice has just the squares that some count of the jump leads to from the smaller one.
+pub spec fn Lattice.is_extension(self, smaller: Lattice, jump: Vector) -> Bool {
+  every target: Point { @has(target) == is_line_away(smaller, jump, target) }
+}
+
+spec fn is_line_away(lattice: Lattice, jump: Vector, target: Point) -> Bool {
+  opaque
+
+  any leg: Leg {
+    lattice.has(leg.from) and leg.from.after(jump, leg.count) == target
+  }
+}
+
+pub proof fn has_mix(lattice: Lattice, level: Int, rising: Int) {
+  claim lattice.has(lattice.square_at(level, rising))
+
+  spec mix = Mix { level, rising }
+  prove lattice.square_at(mix.level, mix.rising) == lattice.square_at(level, rising)
+}
+
+proof fn leg_is_line_away(lattice: Lattice, jump: Vector, leg: Leg) {
+  require lattice.has(leg.from)
+  claim is_line_away(lattice, jump, leg.from.after(jump, leg.count))
+}
+
+proof fn zero_describes_no_jumps(lattice: Lattice) {
+  require lattice.period.value() == 0, lattice.rise.value() == 0
+  claim lattice.describes([])
+
+  has_mix(lattice, 0, 0)
+  prove every target: Point { lattice.has(target) == can_reach([], target) } by {
+    reach.no_jumps_stay(target)
+  }
+}
+
+pub proof fn extension_describes(smaller: Lattice, jumps: [Vector], jump: Vector, larger: Lattice) {
+  require smaller.describes(jumps), larger.is_extension(smaller, jump)
+  claim larger.describes(jumps + [jump])
+
+  prove every leg: Leg {
+    if smaller.has(leg.from) { can_reach(jumps + [jump], leg.from.after(jump, leg.count)) }
+  } by {
+    reach.reach_extends(jumps, jump, leg.from, leg.count)
+  }
+
+  prove every target: Point {
+    if is_line_away(smaller, jump, target) { can_reach(jumps + [jump], target) }
+  }
+
+  prove every target: Point {
+    if can_reach(jumps + [jump], target) { is_line_away(smaller, jump, target) }
+  } by {
+    reach.reach_splits(jumps, jump, target)
+  }
+}
+
+// A Bezout's parts p and q, and its weights s and t.
+spec data Trade { p: Int, q: Int, s: Int, t: Int }
+
+spec fn values(identity: Bezout) -> Trade {
+  Trade {
+    p: identity.a_part.value(),
+    q: identity.b_part.value(),
+    s: identity.a_weight.value(),
+    t: identity.b_weight.value(),
+  }
+}
+
+spec fn Trade.fits(self, a: Int, b: Int, gcd: Int) -> Bool {
+  a == gcd * @p and b == gcd * @q and @s * @p + @t * @q == 1
+}
+
+// These are the calculations of `with_jump`.
+spec fn is_traded(
+  before: Lattice,
+  jump: Vector,
+  after: Lattice,
+  rows: Trade,
+  columns: Trade,
+  wraps: Int,
+) -> Bool {
+  level_x = rows.p * jump.x - rows.q * before.shift.value()
+  rising_x = rows.s * before.shift.value() + rows.t * jump.x
+  rows.fits(before.rise.value(), jump.y, after.rise.value())
+    and columns.fits(before.period.value(), level_x, after.period.value())
+    and rising_x == wraps * after.period.value() + after.shift.value()
+}
+
+// Each trade is a matrix whose determinant is 1, so a mix of the old vectors can be rewritten as a
+// mix of the new ones, and the other way around.
+proof fn trade_extends(
+  before: Lattice,
+  jump: Vector,
+  after: Lattice,
+  rows: Trade,
+  columns: Trade,
+  wraps: Int,
+) {
+  require is_traded(before, jump, after, rows, columns, wraps)
+  claim after.is_extension(before, jump)
+
+  prove every mix: Mix {
+    is_line_away(before, jump, after.square_at(mix.level, mix.rising))
+  } by {
+    spec periods = mix.level - mix.rising * wraps
+    spec level = periods * columns.s
+    spec rising = mix.rising * rows.s - periods * columns.t * rows.q
+    spec count = mix.rising * rows.t + periods * columns.t * rows.p
+    has_mix(before, level, rising)
+    leg_is_line_away(before, jump, Leg { from: before.square_at(level, rising), count })
+    prove before.square_at(level, rising).after(jump, count)
+      == after.square_at(mix.level, mix.rising)
+  }
+
+  prove every leg: Leg {
+    every mix: Mix {
+      if before.square_at(mix.level, mix.rising) == leg.from {
+        after.has(leg.from.after(jump, leg.count))
+      }
+    }
+  } by {
+    spec rising = mix.rising * rows.p + leg.count * rows.q
+    spec levels = leg.count * rows.s - mix.rising * rows.t
+    spec level = mix.level * columns.p + levels * columns.q + rising * wraps
+    has_mix(after, level, rising)
+    prove after.square_at(level, rising) == leg.from.after(jump, leg.count)
+  }
+
+  prove every target: Point {
+    if after.has(target) { is_line_away(before, jump, target) }
+  }
+
+  prove every target: Point {
+    if is_line_away(before, jump, target) { after.has(target) }
+  }
+}
+
+// A lattice's basis vectors are multiples of those of any lattice that has them.
+proof fn basis_is_no_finer(inner: Lattice, outer: Lattice) {
+  require every target: Point {
+    if inner.has(target) { outer.has(target) }
+  }
+
+  claim inner.rise.value() == 0 or 0 < outer.rise.value() <= inner.rise.value()
+  claim inner.period.value() == 0 or 0 < outer.period.value() <= inner.period.value()
+
+  has_mix(inner, 1, 0)
+  has_mix(inner, 0, 1)
+  prove outer.has(point(inner.period.value(), 0))
+  prove outer.has(point(inner.shift.value(), inner.rise.value()))
+}
+
+proof fn normal_form_is_unique(one: Lattice, other: Lattice) {
+  require every target: Point { one.has(target) == other.has(target) }
+  claim one == other
+
+  basis_is_no_finer(one, other)
+  basis_is_no_finer(other, one)
+  has_mix(one, 0, 1)
+  prove other.has(point(one.shift.value(), one.rise.value()))
+  prove one.shift.value() == other.shift.value()
+  one.period.equals_by_value(other.period)
+  one.shift.equals_by_value(other.shift)
+  one.rise.equals_by_value(other.rise)
+}
