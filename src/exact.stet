@@ -12,6 +12,27 @@ pub fn divide(n: Integer, divisor: Integer) -> Division {
   n.div_rem_floor(divisor) else Division { quotient: whole(0), remainder: n }
 }
 
+pub spec data Multiple { times: Int }
+
+pub spec fn is_multiple(n: Int, divisor: Int) -> Bool {
+  any multiple: Multiple { n == multiple.times * divisor }
+}
+
+pub proof fn product_is_multiple(times: Int, divisor: Int) {
+  claim is_multiple(times * divisor, divisor)
+
+  spec multiple = Multiple { times }
+  prove multiple.times * divisor == times * divisor
+}
+
+pub fn divides(divisor: Integer, n: Integer) -> Bool {
+  claim result == is_multiple(n.value(), divisor.value())
+
+  division = divide(n, divisor)
+  proof product_is_multiple(division.quotient.value(), divisor.value())
+  division.remainder.is_zero()
+}
+
 // Bezout's identity for two numbers a and b. Each is `gcd` times its part, and
 // `a_weight * a_part + b_weight * b_part` is 1.
 pub data Bezout {

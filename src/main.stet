@@ -9,9 +9,15 @@ import ./report { Answer }
 // A JUMP is X,Y for one vector, M:N for that leap in all eight directions, or a name such as
 // knight. Every jump can also be made in reverse.
 type Command =
-  | describe(jump: Words)  // say what the piece can reach on the endless board
+  | describe(jump: Words)      // say what the piece can reach on the endless board
+  | reach(jump: Words, Reach)  // say whether it can ever reach a square, or why not
+
+data Reach {
+  to: Text,  // the square's offset from the piece
+}
 
 Command is cli.Cli
+Reach is cli.Cli { to as "--to X,Y" }
 
 type Words = List<Text> where it.size > 0
 
@@ -27,9 +33,15 @@ fn read_jumps(words: [Text]) -> List<Vector> {
   }
 }
 
+fn read_offset(text: Str) -> Vector {
+  piece.parse_vector(text)
+    else fail BadInput { message: "\"{text}\" isn't an offset: write X,Y in 64-bit integers" }
+}
+
 fn run(command: Command) -> Answer {
   match command {
     :describe(words) => report.describe(read_jumps(words))
+    :reach(words, options) => report.reach(read_jumps(words), read_offset(options.to))
   }
 }
 

@@ -22,6 +22,7 @@ test "describe a piece that is bound to one color" with scenarios {
       """
         Jumps:      1,3 1,-3 3,1 3,-1 (and in reverse)
         Basis:      2,0 1,1
+        Reaches:    the squares where x - y is a multiple of 2
         Classes:    2
         """,
     )
@@ -35,6 +36,7 @@ test "describe a piece that keeps to a line" with scenarios {
       """
         Jumps:      -4,6 6,-9 (and in reverse)
         Basis:      -2,3
+        Reaches:    the squares where y is a multiple of 3 and 3x + 2y is 0
         Classes:    infinitely many
         """,
     )
@@ -48,6 +50,7 @@ test "describe a piece that can't move" with scenarios {
       """
         Jumps:      0,0 (and in reverse)
         Basis:      none
+        Reaches:    the squares where y is 0 and x is 0
         Classes:    infinitely many
         """,
     )
@@ -58,5 +61,28 @@ test "a missing or unknown jump is refused" with scenarios {
   with_tool(() => {
     expect_refusal("describe", "too few arguments")
     expect_refusal("describe knight rook", "leaper: \"rook\" isn't a jump")
+  })
+}
+
+test "reach says yes, or gives the reason and exits with 1" with scenarios {
+  with_tool(() => {
+    expect_answer("reach knight --to -7,0", "-7,0 can be reached. The piece reaches every square.")
+    expect_answer(
+      "reach alfil --to 2,0",
+      lines: """
+        2,0 can never be reached.
+        For every jump, x - y is a multiple of 4, but for the offset 2,0 it is 2.
+        """,
+      exit_code: 1,
+    )
+    expect_answer(
+      "reach 1,2 --to 2,2",
+      lines: """
+        2,2 can never be reached.
+        For every jump, 2x - y is 0, but for the offset 2,2 it is 2.
+        """,
+      exit_code: 1,
+    )
+    expect_refusal("reach knight --to a1", "\"a1\" isn't an offset")
   })
 }

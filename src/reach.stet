@@ -77,3 +77,30 @@ pub proof fn reach_splits(jumps: [Vector], jump: Vector, target: Point) {
     prove can_reach(jumps, last.from) and last.from.after(jump, last.count) == target
   }
 }
+
+proof fn start_is_reached(jumps: [Vector]) {
+  claim can_reach(jumps, point(0, 0))
+
+  no_jumps_stay(point(0, 0))
+  if jumps.last() is some(last) {
+    spec earlier = jumps[..jumps.size - 1]
+    start_is_reached(earlier)
+    reach_extends(earlier, last, point(0, 0), 0)
+    prove earlier + [last] == jumps
+  }
+}
+
+pub proof fn jump_is_reached(jumps: [Vector], at: Int) {
+  require 0 <= at < jumps.size
+  claim can_reach(jumps, point(jumps[at].x, jumps[at].y))
+
+  spec (earlier, last) = (jumps[..jumps.size - 1], jumps[jumps.size - 1])
+  prove earlier + [last] == jumps
+  if at == earlier.size {
+    start_is_reached(earlier)
+    reach_extends(earlier, last, point(0, 0), 1)
+  } else {
+    jump_is_reached(earlier, at)
+    reach_extends(earlier, last, point(jumps[at].x, jumps[at].y), 0)
+  }
+}

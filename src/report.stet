@@ -1,6 +1,9 @@
 // Words the answer to each command.
+import big { Integer }
+import ./exact { whole }
 import ./lattice { Lattice }
 import ./piece { Vector }
+import ./rules { Rule }
 
 // What a command prints. If it was asked for a way to a square and there's none, it `is_negative`.
 pub data Answer { text: Text, is_negative: Bool = false }
@@ -12,6 +15,7 @@ pub fn describe(jumps: [Vector]) -> Answer {
   text = """
     Jumps:      {listed} (and in reverse)
     Basis:      {basis_text(lattice)}
+    Reaches:    {reach_text(lattice)}
     Classes:    {classes}
 
     """
@@ -24,4 +28,45 @@ fn basis_text(lattice: Lattice) -> Text {
   if not lattice.period.is_zero() { vectors.push("{lattice.period},0") }
   if not lattice.rise.is_zero() { vectors.push("{lattice.shift},{lattice.rise}") }
   if vectors.is_empty() { "none" } else { vectors.join(" ") }
+}
+
+fn reach_text(lattice: Lattice) -> Text {
+  (row, place) = rules.of(lattice)
+  conditions = [row, place]
+    .filter(rule => rule.modulus != whole(1))
+    .map(rule => "{sum_text(rule)} is {multiple_text(rule)}")
+    .join(" and ")
+  if conditions.is_empty() { "every square" } else { "the squares where {conditions}" }
+}
+
+// Says whether the piece can get from 0,0 to the target on the endless board.
+pub fn reach(jumps: [Vector], target: Vector) -> Answer {
+  lattice = Lattice.of(jumps)
+  rule = rules.obstacle(lattice, target) else return Answer {
+    text: "{target} can be reached. The piece reaches {reach_text(lattice)}.\n",
+  }
+
+  Answer { text: "{target} can never be reached.\n{reason_text(rule, target)}", is_negative: true }
+}
+
+fn reason_text(rule: Rule, offset: Vector) -> Text {
+  "For every jump, {sum_text(rule)} is {multiple_text(rule)}, "
+    + "but for the offset {offset} it is {rule.sum_at(offset)}.\n"
+}
+
+fn multiple_text(rule: Rule) -> Text {
+  if rule.modulus.is_zero() { "0" } else { "a multiple of {rule.modulus}" }
+}
+
+// Writes the rule's sum as a person would, as in "x - 2y".
+fn sum_text(rule: Rule) -> Text {
+  if rule.x_factor.is_zero() { return term_text(rule.y_factor, "y") }
+  x_term = term_text(rule.x_factor, "x")
+  if rule.y_factor.is_zero() { return x_term }
+  sign = if rule.y_factor.negative { "-" } else { "+" }
+  "{x_term} {sign} {term_text(rule.y_factor.abs(), "y")}"
+}
+
+fn term_text(factor: Integer, name: Str) -> Text {
+  if factor == whole(1) { name } else { "{factor}{name}" }
 }
