@@ -2,6 +2,7 @@
 import cli
 import io
 import system
+import ./board { Dimensions }
 import ./piece { Leaper, Vector }
 import ./report { Answer }
 
@@ -9,15 +10,24 @@ import ./report { Answer }
 // A JUMP is X,Y for one vector, M:N for that leap in all eight directions, or a name such as
 // knight. Every jump can also be made in reverse.
 type Command =
-  | describe(jump: Words)      // say what the piece can reach on the endless board
-  | reach(jump: Words, Reach)  // say whether it can ever reach a square, or why not
+  | describe(jump: Words)        // say what the piece can reach on the endless board
+  | reach(jump: Words, Reach)    // say whether it can ever reach a square, or why not
+  | colors(jump: Words, Colors)  // draw the classes of the endless board
 
 data Reach {
   to: Text,  // the square's offset from the piece
 }
 
+data Colors {
+  size: Text = "12x12",  // how much to draw
+  color: When = :auto,   // paint the squares, as well as lettering them
+}
+
+type When = auto | on | off
+
 Command is cli.Cli
 Reach is cli.Cli { to as "--to X,Y" }
+Colors is cli.Cli { size as "--size WxH", color as "--color" }
 
 type Words = List<Text> where it.size > 0
 
@@ -38,10 +48,26 @@ fn read_offset(text: Str) -> Vector {
     else fail BadInput { message: "\"{text}\" isn't an offset: write X,Y in 64-bit integers" }
 }
 
+fn read_dimensions(text: Str) -> Dimensions {
+  board.parse_dimensions(text) else fail BadInput {
+    message: "\"{text}\" isn't a size: write WxH, such as 8x8, with 1 to 2^48 squares in all",
+  }
+}
+
+fn should_paint(when: When) -> Bool {
+  match when {
+    :auto => Terminal.is_terminal(:output) and Env.get("NO_COLOR") is none
+    :on => true
+    :off => false
+  }
+}
+
 fn run(command: Command) -> Answer {
   match command {
     :describe(words) => report.describe(read_jumps(words))
     :reach(words, options) => report.reach(read_jumps(words), read_offset(options.to))
+    :colors(words, options) =>
+      report.colors(read_jumps(words), read_dimensions(options.size), should_paint(options.color))
   }
 }
 

@@ -1,9 +1,15 @@
 // Words the answer to each command.
 import big { Integer }
+import ./board { Dimensions }
+import ./classes { Class }
 import ./exact { whole }
 import ./lattice { Lattice }
+import ./picture { Cell }
 import ./piece { Vector }
 import ./rules { Rule }
+
+// Pale backgrounds that black text shows on. They repeat, so only a class's letters identify it.
+const backgrounds: [u8] = [222, 117, 150, 217, 183, 253, 215, 123, 187, 147, 211, 115]
 
 // What a command prints. If it was asked for a way to a square and there's none, it `is_negative`.
 pub data Answer { text: Text, is_negative: Bool = false }
@@ -11,12 +17,11 @@ pub data Answer { text: Text, is_negative: Bool = false }
 pub fn describe(jumps: [Vector]) -> Answer {
   lattice = Lattice.of(jumps)
   listed = jumps.map(jump => "{jump}").join(" ")
-  classes = lattice.class_count()?.decimal() else "infinitely many"
   text = """
     Jumps:      {listed} (and in reverse)
     Basis:      {basis_text(lattice)}
     Reaches:    {reach_text(lattice)}
-    Classes:    {classes}
+    Classes:    {class_count_text(lattice)}
 
     """
 
@@ -28,6 +33,10 @@ fn basis_text(lattice: Lattice) -> Text {
   if not lattice.period.is_zero() { vectors.push("{lattice.period},0") }
   if not lattice.rise.is_zero() { vectors.push("{lattice.shift},{lattice.rise}") }
   if vectors.is_empty() { "none" } else { vectors.join(" ") }
+}
+
+fn class_count_text(lattice: Lattice) -> Text {
+  lattice.class_count()?.decimal() else "infinitely many"
 }
 
 fn reach_text(lattice: Lattice) -> Text {
@@ -69,4 +78,34 @@ fn sum_text(rule: Rule) -> Text {
 
 fn term_text(factor: Integer, name: Str) -> Text {
   if factor == whole(1) { name } else { "{factor}{name}" }
+}
+
+// Draws the part of the endless board that has 0,0 at its bottom left, with a letter for each
+// class.
+pub fn colors(jumps: [Vector], size: Dimensions, is_painted: Bool) -> Answer {
+  lattice = Lattice.of(jumps)
+  var numbers = Map<Class, Size>()
+  grid = List.filled_by(size.height, y => List.filled_by(size.width, x => {
+    unused = numbers.size
+    numbers.get_or_insert(classes.class_of(lattice, Vector { x, y }), unused)
+  }))
+
+  drawing = picture.draw(
+    List.filled_by(size.width, x => "{x}"),
+    List.filled_by(size.height, y => "{y}"),
+    picture.letters(numbers.size - 1).size,
+    (x, y) => Cell {
+      label: picture.letters(grid[y][x]).upper_ascii(),
+      background: if is_painted { backgrounds[grid[y][x] % backgrounds.size] } else { none },
+    },
+  )
+
+  text = """
+    {drawing}
+    The piece can travel between squares that have the same letter, and no others.
+    Classes: {class_count_text(lattice)} ({numbers.size} shown)
+
+    """
+
+  Answer { text }
 }

@@ -1,0 +1,67 @@
+// Sorts the squares of the endless board into classes that can't reach each other.
+import big { Integer }
+import ./exact { divide, whole }
+import ./lattice { Lattice, Mix, has_mix }
+import ./piece { Vector }
+import ./reach { Point, can_reach, point }
+
+// A class, named by one of its squares.
+pub data Class { x: Integer, y: Integer }
+
+// Moves the square by basis vectors to the lowest row that it can get to, counting from 0, and then
+// likewise along that row.
+pub fn class_of(lattice: Lattice, square: Vector) -> Class {
+  claim result.is_first_in(lattice)
+  claim lattice.has(point(square.x - result.x.value(), square.y - result.y.value()))
+
+  rows = divide(whole(square.y), lattice.rise)
+  columns = divide(whole(square.x).sub(rows.quotient.mul(lattice.shift)), lattice.period)
+  proof has_mix(lattice, columns.quotient.value(), rows.quotient.value())
+  Class { x: columns.remainder, y: rows.remainder }
+}
+
+// Two squares are in the same class exactly when the piece can get from one to the other.
+pub proof fn classes_are_exact(jumps: [Vector], one: Vector, other: Vector) {
+  claim (class_of(Lattice.of(jumps), one) == class_of(Lattice.of(jumps), other))
+    == can_reach(jumps, point(other.x - one.x, other.y - one.y))
+
+  spec lattice = Lattice.of(jumps)
+  spec (a, b) = (class_of(lattice, one), class_of(lattice, other))
+  spec from_a = point(one.x - a.x.value(), one.y - a.y.value())
+  spec from_b = point(other.x - b.x.value(), other.y - b.y.value())
+  spec between = point(other.x - one.x, other.y - one.y)
+  has_difference(lattice, from_b, from_a)
+  if lattice.has(between) {
+    has_difference(lattice, between, point(from_b.x - from_a.x, from_b.y - from_a.y))
+    first_is_unique(lattice, a, b)
+  }
+}
+
+spec fn Class.is_first_in(self, lattice: Lattice) -> Bool {
+  (lattice.period.value() == 0 or 0 <= @x.value() < lattice.period.value())
+    and (lattice.rise.value() == 0 or 0 <= @y.value() < lattice.rise.value())
+}
+
+proof fn has_difference(lattice: Lattice, a: Point, b: Point) {
+  require lattice.has(a), lattice.has(b)
+  claim lattice.has(point(a.x - b.x, a.y - b.y))
+
+  prove every m: Mix {
+    every n: Mix {
+      if lattice.square_at(m.level, m.rising) == a and lattice.square_at(n.level, n.rising) == b {
+        lattice.has(point(a.x - b.x, a.y - b.y))
+      }
+    }
+  } by {
+    has_mix(lattice, m.level - n.level, m.rising - n.rising)
+  }
+}
+
+proof fn first_is_unique(lattice: Lattice, a: Class, b: Class) {
+  require a.is_first_in(lattice), b.is_first_in(lattice)
+  require lattice.has(point(b.x.value() - a.x.value(), b.y.value() - a.y.value()))
+  claim a == b
+
+  a.x.equals_by_value(b.x)
+  a.y.equals_by_value(b.y)
+}
