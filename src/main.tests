@@ -24,6 +24,7 @@ test "describe a piece that is bound to one color" with scenarios {
         Basis:      2,0 1,1
         Reaches:    the squares where x - y is a multiple of 2
         Classes:    2
+        Extra jump: 1,0 would join all the classes
         """,
     )
   )
@@ -38,6 +39,7 @@ test "describe a piece that keeps to a line" with scenarios {
         Basis:      -2,3
         Reaches:    the squares where y is a multiple of 3 and 3x + 2y is 0
         Classes:    infinitely many
+        Extra jump: -1,1 would join all the classes
         """,
     )
   )
@@ -52,9 +54,17 @@ test "describe a piece that can't move" with scenarios {
         Basis:      none
         Reaches:    the squares where y is 0 and x is 0
         Classes:    infinitely many
+        Extra jump: no one jump is enough, since the piece can't move
         """,
     )
   )
+}
+
+test "describe says why it suggests no jump" with scenarios {
+  with_tool(() => {
+    expect run_command("describe knight").stdout.ends_with("Extra jump: none is needed\n")
+    expect run_command("describe dabbaba").stdout.ends_with("coordinate is a multiple of 2\n")
+  })
 }
 
 test "a missing or unknown jump is refused" with scenarios {

@@ -3,6 +3,7 @@ import big { Integer }
 import ./board { Dimensions }
 import ./classes { Class }
 import ./exact { whole }
+import ./joining
 import ./lattice { Lattice }
 import ./picture { Cell }
 import ./piece { Vector }
@@ -22,6 +23,7 @@ pub fn describe(jumps: [Vector]) -> Answer {
     Basis:      {basis_text(lattice)}
     Reaches:    {reach_text(lattice)}
     Classes:    {class_count_text(lattice)}
+    Extra jump: {suggestion_text(jumps)}
 
     """
 
@@ -37,6 +39,15 @@ fn basis_text(lattice: Lattice) -> Text {
 
 fn class_count_text(lattice: Lattice) -> Text {
   lattice.class_count()?.decimal() else "infinitely many"
+}
+
+fn suggestion_text(jumps: [Vector]) -> Text {
+  match joining.suggest(jumps) {
+    :not_needed => "none is needed"
+    :add(extra) => "{extra} would join all the classes"
+    :impossible(factor) if factor.is_zero() => "no one jump is enough, since the piece can't move"
+    :impossible(factor) => "no one jump is enough, since every coordinate is a multiple of {factor}"
+  }
 }
 
 fn reach_text(lattice: Lattice) -> Text {

@@ -1,0 +1,102 @@
+// Suggests one extra jump that lets a piece reach every square of the endless board.
+import big { Integer }
+import ./exact { Multiple, bezout, is_multiple, product_is_multiple, whole }
+import ./lattice { Lattice, Mix, extension_describes, has_mix }
+import ./piece { Coordinate, Vector }
+import ./reach { Leg, Point, can_reach, point }
+
+part proofs/joining
+
+// If it's impossible, that's because every coordinate of every jump is a multiple of the factor.
+pub type Suggestion = not_needed | add(Vector) | impossible(factor: Integer)
+
+pub spec fn reaches_everything(jumps: [Vector]) -> Bool {
+  every target: Point { can_reach(jumps, target) }
+}
+
+pub fn suggest(jumps: [Vector]) -> Suggestion {
+  claim (result is :not_needed) == reaches_everything(jumps)
+  claim if result is :add(extra) { reaches_everything(jumps + [extra]) }
+  claim if result is :impossible(_) {
+    every extra: Vector { not reaches_everything(jumps + [extra]) }
+  }
+
+  claim if result is :impossible(factor) {
+    every jump in jumps { is_on_grid(point(jump.x, jump.y), factor.value()) }
+  }
+
+  lattice = Lattice.of(jumps)
+  if is_whole_board(lattice) { return :not_needed }
+
+  slope = bezout(lattice.shift, lattice.rise)
+  common = bezout(lattice.period, slope.gcd)
+  if common.gcd.compare(whole(1)) != 0 {
+    proof {
+      lattice_is_on_grid(
+        lattice,
+        common.gcd.value(),
+        common.a_part.value(),
+        common.b_part.value() * slope.a_part.value(),
+        common.b_part.value() * slope.b_part.value(),
+      )
+      coarse_grid_cannot_be_joined(jumps, common.gcd.value())
+    }
+
+    return :impossible(common.gcd)
+  }
+
+  if not lattice.period.is_zero() { return :add(search(lattice, proof_only(jumps))) }
+
+  // The piece keeps to a line, and the jump has to land on the very next one. That jump can be too
+  // long to search for, but Bezout's weights give it.
+  extra = Vector { x: coordinate(slope.b_weight.neg()), y: coordinate(slope.a_weight) }
+  proof {
+    prove slope.gcd.value() == 1
+    has_mix(lattice, 0, 1)
+    unit_area_joins(jumps, lattice, extra)
+  }
+
+  :add(extra)
+}
+
+fn is_whole_board(lattice: Lattice) -> Bool {
+  claim result == every target: Point { lattice.has(target) }
+
+  proof whole_board_has_unit_basis(lattice)
+  lattice.period.compare(whole(1)) == 0 and lattice.rise.compare(whole(1)) == 0
+}
+
+// Tries jumps from the shortest up. A jump only fails by lying on one line modulo a prime factor of
+// the class count, and that count has few of those, so a short one works.
+fn search(lattice: Lattice, jumps: ProofOnly<List<Vector>>) -> Vector {
+  proved require lattice.describes(jumps)
+  claim reaches_everything(jumps + [result])
+
+  var length_squared = 1
+  loop {
+    for extra in vectors_of_length(length_squared) {
+      extended = lattice.with_jump(extra)
+      proof extension_describes(lattice, jumps, extra, extended)
+      if is_whole_board(extended) { return extra }
+    }
+
+    length_squared += 1
+  }
+}
+
+// Returns every vector of this length, or its reverse.
+fn vectors_of_length(length_squared: Int) -> List<Vector> {
+  var vectors = List<Vector>()
+  for x in reverse 0..length_squared.isqrt() + 1 {
+    y = (length_squared - x * x).isqrt()
+    if x * x + y * y == length_squared { vectors.extend([Vector { x, y }, Vector { x, y: -y }]) }
+  }
+
+  vectors
+}
+
+fn coordinate(weight: Integer) -> Coordinate {
+  claim result == weight.value()
+
+  weight.to_int() else panic("a weight is no larger than the jumps that it came from")
+}
