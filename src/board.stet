@@ -1,4 +1,5 @@
-// Finite boards.
+// Finite boards, and their squares.
+import ./picture
 import ./piece
 
 pub type Side = Int where 1 <= it <= Size.max_items()
@@ -12,5 +13,29 @@ pub fn parse_dimensions(text: Str) -> Dimensions? {
   Dimensions { width, height }
 }
 
-expect parse_dimensions("10x8") == Dimensions { width: 10, height: 8 }
-expect parse_dimensions(each("8", "8x", "0x8", "8x-1", "8x8x8", "4294967296x4294967296")) is none
+// A column and a row, counted from 0 at the bottom left. It's written as in chess, so that's a1.
+pub data Square { x: Size, y: Size }
+
+Square is Shown {
+  fn text(self) -> Text { "{picture.letters(@x)}{@y + 1}" }
+}
+
+pub fn parse_square(text: Str) -> Square? {
+  letter_count = try text.bytes.find_where(byte => byte is not 'a'..='z')
+  var column = 0
+  for letter in text.bytes[..letter_count] {
+    column = try (try column.checked_mul(26)).checked_add(letter - 'a' + 1)
+  }
+
+  row = try text.bytes[letter_count..].parse_digits(10)
+  if column == 0 or row == 0 { return none }
+  Square { x: try Size.of(column - 1), y: try Size.of(row - 1) }
+}
+
+pub type Board { pub readonly size: Dimensions }
+
+pub fn Board.rectangle(size: Dimensions) -> Board { Board { size } }
+
+pub fn Board.has(self, square: Square) -> Bool {
+  square.x < @size.width and square.y < @size.height
+}

@@ -2,7 +2,7 @@
 import cli
 import io
 import system
-import ./board { Dimensions }
+import ./board { Board, Dimensions, Square }
 import ./piece { Leaper, Vector }
 import ./report { Answer }
 
@@ -13,6 +13,7 @@ type Command =
   | describe(jump: Words)        // say what the piece can reach on the endless board
   | reach(jump: Words, Reach)    // say whether it can ever reach a square, or why not
   | colors(jump: Words, Colors)  // draw the classes of the endless board
+  | route(jump: Words, Route)    // find the fewest jumps between two squares of a board
 
 data Reach {
   to: Text,  // the square's offset from the piece
@@ -23,11 +24,21 @@ data Colors {
   color: When = :auto,   // paint the squares, as well as lettering them
 }
 
+data Route {
+  size: Text = "8x8",  // the board's width and height
+  from: Text,          // where to start, such as a1
+  to: Text,            // where to end
+}
+
 type When = auto | on | off
 
 Command is cli.Cli
 Reach is cli.Cli { to as "--to X,Y" }
 Colors is cli.Cli { size as "--size WxH", color as "--color" }
+
+Route is cli.Cli {
+  size as "--size WxH", from as "--from SQUARE", to as "--to SQUARE"
+}
 
 type Words = List<Text> where it.size > 0
 
@@ -54,6 +65,13 @@ fn read_dimensions(text: Str) -> Dimensions {
   }
 }
 
+fn read_square(text: Str, on: Board) -> Square {
+  square = board.parse_square(text)
+    else fail BadInput { message: "\"{text}\" isn't a square: write one such as a1" }
+  if not on.has(square) { fail BadInput { message: "{square} isn't on the board" } }
+  square
+}
+
 fn should_paint(when: When) -> Bool {
   match when {
     :auto => Terminal.is_terminal(:output) and Env.get("NO_COLOR") is none
@@ -68,6 +86,15 @@ fn run(command: Command) -> Answer {
     :reach(words, options) => report.reach(read_jumps(words), read_offset(options.to))
     :colors(words, options) =>
       report.colors(read_jumps(words), read_dimensions(options.size), should_paint(options.color))
+    :route(words, options) => {
+      on = Board.rectangle(read_dimensions(options.size))
+      report.route(
+        read_jumps(words),
+        on,
+        read_square(options.from, on),
+        read_square(options.to, on),
+      )
+    }
   }
 }
 

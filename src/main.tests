@@ -128,3 +128,37 @@ test "colors paints on a terminal, or when it's asked to" with scenarios {
     expect not is_painted("NO_COLOR=1 colors ferz", has_terminal: true)
   })
 }
+
+test "route prints a shortest route" with scenarios {
+  with_tool(() => {
+    expect_answer("route knight --from a1 --to b2", "4 jumps: a1 b3 c5 d3 b2")
+    expect_answer("route 26,0 --size 27x1 --from aa1 --to a1", "1 jump: aa1 a1")
+    expect_answer("route knight --from c3 --to c3", "0 jumps: c3")
+  })
+}
+
+test "route tells the edges from a divisibility reason" with scenarios {
+  with_tool(() => {
+    expect_answer(
+      "route knight --size 3x3 --from a1 --to b2",
+      "b2 is cut off from a1 by the edges. The endless board has a route.",
+      exit_code: 1,
+    )
+    expect_answer(
+      "route camel --from h8 --to a2",
+      """
+        a2 can never be reached from h8, on any board.
+        For every jump, x - y is a multiple of 2, but for the offset -7,-6 it is -1.
+        """,
+      exit_code: 1,
+    )
+  })
+}
+
+test "route refuses a square that isn't on the board" with scenarios {
+  with_tool(() => {
+    expect_refusal("route knight --from i1 --to a1", "i1 isn't on the board")
+    expect_refusal("route knight --from a1 --to a9", "a9 isn't on the board")
+    expect_refusal("route knight --from 1,1 --to a1", "\"1,1\" isn't a square")
+  })
+}

@@ -1,12 +1,13 @@
 // Words the answer to each command.
 import big { Integer }
-import ./board { Dimensions }
+import ./board { Board, Dimensions, Square }
 import ./classes { Class }
 import ./exact { whole }
 import ./joining
 import ./lattice { Lattice }
 import ./picture { Cell }
 import ./piece { Vector }
+import ./routes
 import ./rules { Rule }
 
 // Pale backgrounds that black text shows on. They repeat, so only a class's letters identify it.
@@ -119,4 +120,25 @@ pub fn colors(jumps: [Vector], size: Dimensions, is_painted: Bool) -> Answer {
     """
 
   Answer { text }
+}
+
+// Gives a shortest route on the board, or says what stands in the way.
+pub fn route(jumps: [Vector], board: Board, start: Square, end: Square) -> Answer {
+  offset = offset_between(start, end)
+  if rules.obstacle(Lattice.of(jumps), offset) is some(rule) {
+    text = "{end} can never be reached from {start}, on any board.\n{reason_text(rule, offset)}"
+    return Answer { text, is_negative: true }
+  }
+
+  squares = routes.shortest(jumps, board, start, end) else {
+    text = "{end} is cut off from {start} by the edges. The endless board has a route.\n"
+    return Answer { text, is_negative: true }
+  }
+
+  listed = squares.map(square => "{square}").join(" ")
+  Answer { text: "{(squares.size - 1).with_noun("jump")}: {listed}\n" }
+}
+
+fn offset_between(start: Square, end: Square) -> Vector {
+  Vector { x: end.x - start.x, y: end.y - start.y }
 }

@@ -1,0 +1,54 @@
+import ./model { SmallPiece }
+import ./piece
+
+type Short = Int where 1 <= it <= 6
+
+fn is_one_jump(jumps: [Vector], a: Square, b: Square) -> Bool {
+  jumps.has(Vector { x: b.x - a.x, y: b.y - a.y })
+    or jumps.has(Vector { x: a.x - b.x, y: a.y - b.y })
+}
+
+// Improves every distance by every jump, until none changes.
+fn slow_distances(jumps: [Vector], squares: [Square], start: Square) -> Map<Square, Int> {
+  var best = Map.of_pairs([(start, 0)])
+  loop {
+    before = copy best
+    for a, distance in before {
+      for b in squares.filter(square => is_one_jump(jumps, a, square)) {
+        best[b] = min(best.get(b) else distance + 1, distance + 1)
+      }
+    }
+
+    if best == before { return best }
+  }
+}
+
+fn expect_shortest_routes(jumps: [Vector], board: Board, squares: [Square], start: Square) {
+  expected = slow_distances(jumps, squares, start)
+  for end in squares {
+    found = shortest(jumps, board, start, end)
+    expect found.map(route => route.size - 1) == expected.get(end)
+    route = found else continue
+    expect route.first() == start and route.last() == end
+    expect route.all(square => squares.has(square))
+    for at in 1..route.size { expect is_one_jump(jumps, route[at - 1], route[at]) }
+  }
+}
+
+test "routes are legal, and as short as a slow search finds" (
+  pairs: SmallPiece,
+  width: Short,
+  height: Short,
+  pick: u8,
+) {
+  squares = List.filled_by(width * height, at => Square { x: at % width, y: at / width })
+  board = Board.rectangle(Dimensions { width, height })
+  expect_shortest_routes(model.vectors(pairs), board, squares, squares[Int(pick) % squares.size])
+}
+
+test "a jump that is far longer than the board is never made" {
+  jumps = piece.parse_jumps(["9223372036854775807:1", "1,0"])
+  board = Board.rectangle(Dimensions { width: 3, height: 3 })
+  expect shortest(jumps, board, Square { x: 1, y: 1 }, Square { x: 2, y: 1 })?.size == 2
+  expect shortest(jumps, board, Square { x: 1, y: 1 }, Square { x: 1, y: 2 }) is none
+}
