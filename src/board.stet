@@ -32,10 +32,46 @@ pub fn parse_square(text: Str) -> Square? {
   Square { x: try Size.of(column - 1), y: try Size.of(row - 1) }
 }
 
-pub type Board { pub readonly size: Dimensions }
+// A rectangle that may have holes. `rows` is false where there's a hole, and has the bottom row
+// first.
+pub type Board { pub readonly size: Dimensions, rows: List<List<Bool>> }
 
-pub fn Board.rectangle(size: Dimensions) -> Board { Board { size } }
+pub fn Board.rectangle(size: Dimensions) -> Board {
+  Board { size, rows: List.filled(size.height, List.filled(size.width, true)) }
+}
 
 pub fn Board.has(self, square: Square) -> Bool {
-  square.x < @size.width and square.y < @size.height
+  square.x < @size.width and square.y < @size.height and @rows[square.y][square.x]
+}
+
+pub type BadDrawing = empty | unknown_mark(line: Int) | uneven(line: Int)
+
+// Reads a line for each row, from the top down, with . for a square and # for a hole. Spaces and
+// blank lines are ignored.
+pub fn parse_drawing(text: Str) -> Board {
+  var rows = List<List<Bool>>()
+  for index, line in text.lines() {
+    row = parse_row(line) else fail BadDrawing.unknown_mark(index + 1)
+    if row.is_empty() { continue }
+    if rows.first() is some(top) and top.size != row.size { fail BadDrawing.uneven(index + 1) }
+    rows.push(row)
+  }
+
+  width = rows.first()?.size else fail BadDrawing.empty
+  rows.reverse()
+  Board { size: Dimensions { width, height: rows.size }, rows }
+}
+
+fn parse_row(line: Str) -> List<Bool>? {
+  var row = List<Bool>()
+  for mark in line.bytes {
+    match mark {
+      '.' => row.push(true)
+      '#' => row.push(false)
+      ' ' | '\t' => {}
+      else => return none
+    }
+  }
+
+  row
 }

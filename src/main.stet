@@ -25,9 +25,10 @@ data Colors {
 }
 
 data Route {
-  size: Text = "8x8",  // the board's width and height
-  from: Text,          // where to start, such as a1
-  to: Text,            // where to end
+  size: Text?,             // the board's width and height (8x8 unless there's a drawing)
+  board: cli.FileOrDash?,  // a drawing of the board, with . for a square and # for a hole
+  from: Text,              // where to start, such as a1
+  to: Text,                // where to end
 }
 
 type When = auto | on | off
@@ -37,7 +38,7 @@ Reach is cli.Cli { to as "--to X,Y" }
 Colors is cli.Cli { size as "--size WxH", color as "--color" }
 
 Route is cli.Cli {
-  size as "--size WxH", from as "--from SQUARE", to as "--to SQUARE"
+  size as "--size WxH", board as "--board FILE", from as "--from SQUARE", to as "--to SQUARE"
 }
 
 type Words = List<Text> where it.size > 0
@@ -65,6 +66,25 @@ fn read_dimensions(text: Str) -> Dimensions {
   }
 }
 
+fn read_board(size: Text?, drawing: cli.FileOrDash?) -> Board {
+  file = drawing else return Board.rectangle(read_dimensions(size else "8x8"))
+  if size is not none {
+    fail BadInput { message: "give --size or --board, and not both" }
+  }
+
+  contents = io.reader_or_stdin(file.path()).read_all() catch e { fail BadInput { message: "{e}" } }
+
+  board.parse_drawing(contents.utf8_lossy()) catch e {
+    problem = match e {
+      :empty => "the drawing is empty"
+      :unknown_mark(line) => "line {line}: write . for a square and # for a hole"
+      :uneven(line) => "line {line}: this row isn't as long as the first"
+    }
+
+    fail BadInput { message: "{file.text()}: {problem}" }
+  }
+}
+
 fn read_square(text: Str, on: Board) -> Square {
   square = board.parse_square(text)
     else fail BadInput { message: "\"{text}\" isn't a square: write one such as a1" }
@@ -87,7 +107,7 @@ fn run(command: Command) -> Answer {
     :colors(words, options) =>
       report.colors(read_jumps(words), read_dimensions(options.size), should_paint(options.color))
     :route(words, options) => {
-      on = Board.rectangle(read_dimensions(options.size))
+      on = read_board(options.size, options.board)
       report.route(
         read_jumps(words),
         on,

@@ -1,7 +1,15 @@
 // These tests run the real main on a simulated machine.
 import server/scenarios { CommandResult, run_command }
 
-fn with_tool(scene: fn()) { scenarios.run(main, autostart: false, scene) }
+fn with_tool(scene: fn()) {
+  files = [("wall", "...\n##.\n...\n"), ("ragged", "...\n..\n"), ("typo", "..o\n"), ("empty", "")]
+  scenarios.run(
+    main,
+    autostart: false,
+    files: files.map(((name, text)) => (name, text.bytes)),
+    scene,
+  )
+}
 
 // Expects the command to print nothing but an error that has these words in it, and exit with 2.
 fn expect_refusal(arguments: Str, words: Str) {
@@ -160,5 +168,26 @@ test "route refuses a square that isn't on the board" with scenarios {
     expect_refusal("route knight --from i1 --to a1", "i1 isn't on the board")
     expect_refusal("route knight --from a1 --to a9", "a9 isn't on the board")
     expect_refusal("route knight --from 1,1 --to a1", "\"1,1\" isn't a square")
+  })
+}
+
+test "route goes around a drawn board's holes, or leaps them" with scenarios {
+  with_tool(() => {
+    expect_answer("route wazir --board wall --from a1 --to a3", "6 jumps: a1 b1 c1 c2 c3 b3 a3")
+    expect_answer("route dabbaba --board wall --from a1 --to a3", "1 jump: a1 a3")
+    expect run_command("route 2,0 --board - --from a1 --to c1", input: ".#.")
+      == CommandResult { stdout: "1 jump: a1 c1\n" }
+    expect_refusal("route wazir --board wall --from a1 --to a2", "a2 isn't on the board")
+  })
+}
+
+test "a board that can't be read is refused" with scenarios {
+  with_tool(() => {
+    route = "route wazir --from a1 --to a1 --board"
+    expect_refusal("{route} missing", "no such file")
+    expect_refusal("{route} ragged", "ragged: line 2: this row isn't as long as the first")
+    expect_refusal("{route} typo", "typo: line 1: write . for a square")
+    expect_refusal("{route} empty", "empty: the drawing is empty")
+    expect_refusal("{route} wall --size 3x3", "not both")
   })
 }

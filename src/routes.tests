@@ -1,3 +1,4 @@
+import ./board { parse_drawing }
 import ./model { SmallPiece }
 import ./piece
 
@@ -44,6 +45,23 @@ test "routes are legal, and as short as a slow search finds" (
   squares = List.filled_by(width * height, at => Square { x: at % width, y: at / width })
   board = Board.rectangle(Dimensions { width, height })
   expect_shortest_routes(model.vectors(pairs), board, squares, squares[Int(pick) % squares.size])
+}
+
+test "routes never land in a hole" (pairs: SmallPiece, holes: List<(Short, Short)>, pick: u8) {
+  var squares = List<Square>(), drawing = ""
+  for y in reverse 0..5 {
+    for x in 0..6 {
+      is_hole = holes.has((x + 1, y + 1))
+      drawing.add(if is_hole { "#" } else { "." })
+      if not is_hole { squares.push(Square { x, y }) }
+    }
+
+    drawing.add("\n")
+  }
+
+  if squares.is_empty() { return }
+  start = squares[Int(pick) % squares.size]
+  expect_shortest_routes(model.vectors(pairs), parse_drawing(drawing), squares, start)
 }
 
 test "a jump that is far longer than the board is never made" {
