@@ -1,6 +1,6 @@
 // Finite boards, and their squares.
 import ./picture
-import ./piece
+import ./piece { Vector }
 
 pub type Side = Int where 1 <= it <= Size.max_items()
 pub data Dimensions { width: Side, height: Side }
@@ -19,6 +19,8 @@ pub data Square { x: Size, y: Size }
 Square is Shown {
   fn text(self) -> Text { "{picture.letters(@x)}{@y + 1}" }
 }
+
+pub fn Square.offset_to(self, end: Square) -> Vector { Vector { x: end.x - @x, y: end.y - @y } }
 
 pub fn parse_square(text: Str) -> Square? {
   letter_count = try text.bytes.find_where(byte => byte is not 'a'..='z')

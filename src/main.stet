@@ -14,6 +14,8 @@ type Command =
   | reach(jump: Words, Reach)    // say whether it can ever reach a square, or why not
   | colors(jump: Words, Colors)  // draw the classes of the endless board
   | route(jump: Words, Route)    // find the fewest jumps between two squares of a board
+  // draw the fewest jumps to each square, and find those that are cut off
+  | map(jump: Words, Survey)
 
 data Reach {
   to: Text,  // the square's offset from the piece
@@ -31,6 +33,12 @@ data Route {
   to: Text,                // where to end
 }
 
+data Survey {
+  size: Text?,             // the board's width and height (8x8 unless there's a drawing)
+  board: cli.FileOrDash?,  // a drawing of the board, with . for a square and # for a hole
+  from: Text,              // where to start, such as a1
+}
+
 type When = auto | on | off
 
 Command is cli.Cli
@@ -39,6 +47,10 @@ Colors is cli.Cli { size as "--size WxH", color as "--color" }
 
 Route is cli.Cli {
   size as "--size WxH", board as "--board FILE", from as "--from SQUARE", to as "--to SQUARE"
+}
+
+Survey is cli.Cli {
+  size as "--size WxH", board as "--board FILE", from as "--from SQUARE"
 }
 
 type Words = List<Text> where it.size > 0
@@ -106,6 +118,10 @@ fn run(command: Command) -> Answer {
     :reach(words, options) => report.reach(read_jumps(words), read_offset(options.to))
     :colors(words, options) =>
       report.colors(read_jumps(words), read_dimensions(options.size), should_paint(options.color))
+    :map(words, options) => {
+      on = read_board(options.size, options.board)
+      report.map(read_jumps(words), on, read_square(options.from, on))
+    }
     :route(words, options) => {
       on = read_board(options.size, options.board)
       report.route(

@@ -191,3 +191,48 @@ test "a board that can't be read is refused" with scenarios {
     expect_refusal("{route} wall --size 3x3", "not both")
   })
 }
+
+test "map shows the square that a knight can't reach on a small board" with scenarios {
+  with_tool(
+    () => expect_answer(
+      "map knight --size 3x3 --from a1",
+      """
+        3  2 1 4
+        2  3 x 1
+        1  0 3 2
+           a b c
+
+        Reached from a1: 8 squares, in at most 4 jumps
+        In other classes (.): 0 squares
+        Cut off by the edges (x): 1 square: b2
+        """,
+    )
+  )
+}
+
+test "map tells holes, other classes and cut-off squares apart" with scenarios {
+  with_tool(() => {
+    expect_answer(
+      "map ferz --board wall --from c2",
+      """
+        3  . 1 .
+        2  # # 0
+        1  . 1 .
+           a b c
+
+        Reached from c2: 3 squares, in at most 1 jump
+        In other classes (.): 4 squares
+        Cut off by the edges (x): 0 squares
+        """,
+    )
+    expect run_command("map ferz --board wall --from a1").stdout.ends_with("3 squares: c1 a3 c3\n")
+    expect_refusal("map ferz --board wall --from b2", "b2 isn't on the board")
+  })
+}
+
+test "map widens its columns for long routes" with scenarios {
+  with_tool(() => {
+    expect run_command("map wazir --size 11x1 --from a1").stdout
+      .starts_with("1   0  1  2  3  4  5  6  7  8  9 10\n    a  b  c")
+  })
+}

@@ -9,6 +9,7 @@ import ./picture { Cell }
 import ./piece { Vector }
 import ./routes
 import ./rules { Rule }
+import ./survey { Status }
 
 // Pale backgrounds that black text shows on. They repeat, so only a class's letters identify it.
 const backgrounds: [u8] = [222, 117, 150, 217, 183, 253, 215, 123, 187, 147, 211, 115]
@@ -124,7 +125,7 @@ pub fn colors(jumps: [Vector], size: Dimensions, is_painted: Bool) -> Answer {
 
 // Gives a shortest route on the board, or says what stands in the way.
 pub fn route(jumps: [Vector], board: Board, start: Square, end: Square) -> Answer {
-  offset = offset_between(start, end)
+  offset = start.offset_to(end)
   if rules.obstacle(Lattice.of(jumps), offset) is some(rule) {
     text = "{end} can never be reached from {start}, on any board.\n{reason_text(rule, offset)}"
     return Answer { text, is_negative: true }
@@ -139,6 +140,48 @@ pub fn route(jumps: [Vector], board: Board, start: Square, end: Square) -> Answe
   Answer { text: "{(squares.size - 1).with_noun("jump")}: {listed}\n" }
 }
 
-fn offset_between(start: Square, end: Square) -> Vector {
-  Vector { x: end.x - start.x, y: end.y - start.y }
+// Draws the fewest jumps to each square of the board, and lists the squares that are cut off.
+pub fn map(jumps: [Vector], board: Board, start: Square) -> Answer {
+  rows = survey.of(jumps, board, start)
+  var reached = 0, farthest = 0, other_classes = 0, cut_off = List<Text>()
+  for y, row in rows {
+    for x, status in row {
+      match status {
+        :reached(distance) => {
+          reached += 1
+          farthest = max(farthest, distance)
+        }
+        :cut_off => cut_off.push("{Square { x, y }}")
+        :other_class => other_classes += 1
+        :hole => {}
+      }
+    }
+  }
+
+  drawing = picture.draw(
+    List.filled_by(board.size.width, x => picture.letters(x)),
+    List.filled_by(board.size.height, y => "{y + 1}"),
+    "{farthest}".size,
+    (x, y) => Cell { label: status_mark(rows[y][x]) },
+  )
+
+  listed = if cut_off.is_empty() { "" } else { ": {cut_off.join(" ")}" }
+  text = """
+    {drawing}
+    Reached from {start}: {reached.with_noun("square")}, in at most {farthest.with_noun("jump")}
+    In other classes (.): {other_classes.with_noun("square")}
+    Cut off by the edges (x): {cut_off.size.with_noun("square")}{listed}
+
+    """
+
+  Answer { text }
+}
+
+fn status_mark(status: Status) -> Text {
+  match status {
+    :reached(distance) => "{distance}"
+    :cut_off => "x"
+    :other_class => "."
+    :hole => "#"
+  }
 }
