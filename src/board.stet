@@ -37,8 +37,13 @@ pub fn parse_square(text: Str) -> Square? {
 // A rectangle that may have holes. `rows` is false where there's a hole, and has the bottom row
 // first.
 pub type Board { pub readonly size: Dimensions, rows: List<List<Bool>> }
+  claim @rows.size == @size.height and every row in @rows { row.size == @size.width }
 
 pub fn Board.rectangle(size: Dimensions) -> Board {
+  claim every square: Square {
+    result.has(square) == (square.x < size.width and square.y < size.height)
+  }
+
   Board { size, rows: List.filled(size.height, List.filled(size.width, true)) }
 }
 

@@ -2,6 +2,51 @@
 import ./board { Board, Dimensions, Square }
 import ./piece { Vector }
 
+part proofs/routes
+
+// The squares that a piece stands on in turn.
+pub spec data Walk { squares: List<Square> }
+
+pub spec fn is_jump(jumps: [Vector], from: Square, to: Square) -> Bool {
+  any jump in jumps {
+    (to.x == from.x + jump.x and to.y == from.y + jump.y)
+      or (to.x == from.x - jump.x and to.y == from.y - jump.y)
+  }
+}
+
+// The squares lead from start to end by legal jumps, and are all on the board.
+pub spec fn is_route(
+  jumps: [Vector],
+  board: Board,
+  start: Square,
+  end: Square,
+  squares: [Square],
+) -> Bool {
+  squares.first() == start
+    and squares.last() == end
+    and (every square in squares { board.has(square) })
+    and every at in 1..squares.size { is_jump(jumps, squares[at - 1], squares[at]) }
+}
+
+// Some route has this many jumps and none has fewer, or the count is none and there's no route.
+pub spec fn is_fewest(
+  jumps: [Vector],
+  board: Board,
+  start: Square,
+  end: Square,
+  count: Size?,
+) -> Bool {
+  match count {
+    none => every walk: Walk { not is_route(jumps, board, start, end, walk.squares) }
+    some(fewest) => (any walk: Walk {
+      is_route(jumps, board, start, end, walk.squares) and walk.squares.size == fewest + 1
+    })
+      and every walk: Walk {
+        if is_route(jumps, board, start, end, walk.squares) { walk.squares.size >= fewest + 1 }
+      }
+  }
+}
+
 // The fewest jumps from one square to each of the others.
 pub type Distances { rows: List<List<Size?>> }
 
@@ -9,23 +54,39 @@ pub type Distances { rows: List<List<Size?>> }
 pub fn Distances.to(self, square: Square) -> Size? { try (try @rows.get(square.y)).get(square.x) }
 
 fn Distances.unknown(size: Dimensions) -> Distances {
+  claim every square: Square { result.to(square) is none }
+
   Distances { rows: List.filled(size.height, List<Size?>.filled(size.width, none)) }
 }
 
-fn Distances.set(edit self, square: Square, distance: Size) { @rows[square.y][square.x] = distance }
+fn Distances.set(edit self, square: Square, distance: Size) {
+  claim every other: Square {
+    @to(other) == if other == square { some(distance) } else { (old self).to(other) }
+  }
+
+  @rows[square.y][square.x] = distance
+}
 
 // Searches breadth first, one distance at a time.
 pub fn distances_from(jumps: [Vector], board: Board, start: Square) -> Distances {
   require board.has(start)
+  claim every end: Square { is_fewest(jumps, board, start, end, result.to(end)) }
+  claim result.is_finished(jumps, board, start)
 
   var distances = Distances.unknown(board.size)
   distances.set(start, 0)
   var frontier: List<Square> = [start], distance: Size = 0
   while not frontier.is_empty() {
+    invariant distances.is_traceable(jumps, board, start)
+    invariant distances.is_searched_to(jumps, board, frontier, distance)
+
+    spec (before, passed) = (distances, frontier)
     frontier = advance(edit distances, jumps, board, frontier, distance)
+    proof search_goes_on(jumps, board, start, before, passed, distance, distances, frontier)
     distance += 1
   }
 
+  proof finished_is_fewest(jumps, board, start, distances)
   distances
 }
 
@@ -37,9 +98,23 @@ fn advance(
   frontier: [Square],
   distance: Size,
 ) -> List<Square> {
+  claim distances.adds(old distances, result, distance + 1)
+  claim are_past(jumps, board, frontier, result)
+  claim every square in frontier { distances.surrounds(jumps, board, square) }
+
   var found = List<Square>()
-  for square in frontier {
-    for next in neighbors(jumps, board, square) {
+  for done, square in frontier {
+    invariant distances.adds(old distances, found, distance + 1)
+    invariant are_past(jumps, board, frontier, found)
+    invariant every earlier in frontier[..done] { distances.surrounds(jumps, board, earlier) }
+
+    around = neighbors(jumps, board, square)
+    for tried, next in around {
+      invariant distances.adds(old distances, found, distance + 1)
+      invariant are_past(jumps, board, frontier, found)
+      invariant every earlier in frontier[..done] { distances.surrounds(jumps, board, earlier) }
+      invariant every earlier in around[..tried] { distances.to(earlier) is not none }
+
       if distances.to(next) is none {
         distances.set(next, distance + 1)
         found.push(next)
@@ -53,12 +128,22 @@ fn advance(
 // Returns the squares of a shortest route, with both of its ends, or none if there's no route.
 pub fn shortest(jumps: [Vector], board: Board, start: Square, end: Square) -> List<Square>? {
   require board.has(start), board.has(end)
+  claim if result is some(squares) { is_route(jumps, board, start, end, squares) }
+  claim every walk: Walk {
+    if is_route(jumps, board, start, end, walk.squares) {
+      result is some(squares) and squares.size <= walk.squares.size
+    }
+  }
 
   // Jumps are reversible, so a search from the end says which way is downhill from the start.
   distances = distances_from(jumps, board, end)
+  proof no_shorter_route_back(jumps, board, start, end, distances)
   length = try distances.to(start)
   var route: List<Square> = [start], square = start
   for left in reverse 0..length {
+    invariant distances.to(square) == left and route.size == length - left + 1
+    invariant is_route(jumps, board, start, square, route)
+
     square = neighbors(jumps, board, square).first_where(next => distances.to(next) == left)
       else panic("each square was found from one that's a jump closer")
     route.push(square)
@@ -69,8 +154,16 @@ pub fn shortest(jumps: [Vector], board: Board, start: Square, end: Square) -> Li
 
 // Returns the squares of the board that are one jump away.
 fn neighbors(jumps: [Vector], board: Board, square: Square) -> List<Square> {
+  claim every next: Square {
+    result.has(next) == (board.has(next) and is_jump(jumps, square, next))
+  }
+
   var found = List<Square>()
-  for jump in jumps {
+  for done, jump in jumps {
+    invariant every next: Square {
+      found.has(next) == (board.has(next) and is_jump(jumps[..done], square, next))
+    }
+
     if landing(board, square, jump) is some(next) { found.push(next) }
     if landing(board, square, jump.reversed()) is some(next) { found.push(next) }
   }

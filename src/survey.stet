@@ -2,7 +2,8 @@
 import ./board { Board, Square }
 import ./lattice { Lattice }
 import ./piece { Vector }
-import ./routes { Distances }
+import ./reach { can_reach, point }
+import ./routes { Distances, is_fewest }
 import ./rules
 
 pub type Status =
@@ -11,9 +12,30 @@ pub type Status =
   | other_class  // No board has a route.
   | hole
 
+spec fn Status.is_true_of(
+  self,
+  jumps: [Vector],
+  board: Board,
+  start: Square,
+  square: Square,
+) -> Bool {
+  is_in_class = can_reach(jumps, point(square.x - start.x, square.y - start.y))
+  has_no_route = is_fewest(jumps, board, start, square, none)
+  match self {
+    :reached(distance) => is_fewest(jumps, board, start, square, distance)
+    :cut_off => board.has(square) and has_no_route and is_in_class
+    :other_class => board.has(square) and has_no_route and not is_in_class
+    :hole => not board.has(square)
+  }
+}
+
 // Returns a list for each row, from the bottom up.
 pub fn of(jumps: [Vector], board: Board, start: Square) -> List<List<Status>> {
   require board.has(start)
+  claim result.size == board.size.height and every row in result { row.size == board.size.width }
+  claim every y, row in result {
+    every x, status in row { status.is_true_of(jumps, board, start, Square { x, y }) }
+  }
 
   lattice = Lattice.of(jumps)
   distances = routes.distances_from(jumps, board, start)

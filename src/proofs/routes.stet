@@ -1,0 +1,220 @@
+part of routes
+
+// Each marked square is on the board, and is the start or is a jump past one that's closer by 1.
+spec fn Distances.is_traceable(self, jumps: [Vector], board: Board, start: Square) -> Bool {
+  @to(start) == 0 and every square: Square {
+    if @to(square) is some(distance) {
+      board.has(square)
+        and (distance > 0 or square == start)
+        and (distance == 0 or @has_neighbor_at(jumps, square, distance - 1))
+    }
+  }
+}
+
+spec fn Distances.has_neighbor_at(self, jumps: [Vector], square: Square, distance: Int) -> Bool {
+  opaque
+
+  any closer: Square {
+    is_jump(jumps, closer, square) and @to(closer) is some(d) and d == distance
+  }
+}
+
+// No jump from this square leads to one that's unmarked.
+spec fn Distances.surrounds(self, jumps: [Vector], board: Board, square: Square) -> Bool {
+  every next: Square {
+    if board.has(next) and is_jump(jumps, square, next) { @to(next) is not none }
+  }
+}
+
+// Every jump from a square that's closer than the limit leads at most 1 farther.
+spec fn Distances.is_smooth_below(self, jumps: [Vector], board: Board, limit: Int) -> Bool {
+  every square: Square {
+    every next: Square {
+      if @to(square) is some(near)
+          and near < limit
+          and board.has(next)
+          and is_jump(jumps, square, next) {
+        @to(next) is some(far) and far <= near + 1
+      }
+    }
+  }
+}
+
+// The frontier has the farthest squares so far, and only their jumps remain to be tried.
+spec fn Distances.is_searched_to(
+  self,
+  jumps: [Vector],
+  board: Board,
+  frontier: [Square],
+  limit: Int,
+) -> Bool {
+  @is_smooth_below(jumps, board, limit)
+    and (every square in frontier { @to(square) is some(distance) and distance == limit })
+    and every square: Square {
+      if @to(square) is some(distance) { distance < limit or frontier.has(square) }
+    }
+}
+
+spec fn Distances.is_finished(self, jumps: [Vector], board: Board, start: Square) -> Bool {
+  @is_traceable(jumps, board, start) and every square: Square {
+    every next: Square {
+      if @to(square) is some(near) and board.has(next) and is_jump(jumps, square, next) {
+        @to(next) is some(far) and far <= near + 1
+      }
+    }
+  }
+}
+
+// The found squares were unmarked and are now at this distance, and no others have changed.
+spec fn Distances.adds(self, before: Distances, found: [Square], distance: Int) -> Bool {
+  every square: Square {
+    if found.has(square) {
+      before.to(square) is none and @to(square) is some(marked) and marked == distance
+    } else {
+      @to(square) == before.to(square)
+    }
+  }
+}
+
+spec fn are_past(jumps: [Vector], board: Board, frontier: [Square], found: [Square]) -> Bool {
+  every next in found {
+    board.has(next) and any square in frontier { is_jump(jumps, square, next) }
+  }
+}
+
+proof fn search_goes_on(
+  jumps: [Vector],
+  board: Board,
+  start: Square,
+  before: Distances,
+  frontier: [Square],
+  distance: Int,
+  after: Distances,
+  found: [Square],
+) {
+  require distance >= 0
+  require before.is_traceable(jumps, board, start),
+    before.is_searched_to(jumps, board, frontier, distance)
+  require after.adds(before, found, distance + 1), are_past(jumps, board, frontier, found)
+  require every square in frontier { after.surrounds(jumps, board, square) }
+  claim after.is_traceable(jumps, board, start)
+  claim after.is_searched_to(jumps, board, found, distance + 1)
+
+  prove every square in found { after.has_neighbor_at(jumps, square, distance) }
+  prove every square: Square {
+    if before.to(square) is some(d) and d > 0 { after.has_neighbor_at(jumps, square, d - 1) }
+  }
+}
+
+// Along any route, from either end, the distance grows by at most 1 with each jump.
+proof fn grows_slowly(
+  jumps: [Vector],
+  board: Board,
+  start: Square,
+  distances: Distances,
+  squares: [Square],
+  at: Int,
+) {
+  require distances.is_finished(jumps, board, start), 0 <= at < squares.size
+  require every square in squares { board.has(square) }
+  require every i in 1..squares.size { is_jump(jumps, squares[i - 1], squares[i]) }
+  claim if squares[0] == start { distances.to(squares[at]) is some(d) and d <= at }
+  claim if squares[squares.size - 1] == start {
+    distances.to(squares[squares.size - 1 - at]) is some(d) and d <= at
+  }
+
+  if at > 0 {
+    grows_slowly(jumps, board, start, distances, squares, at - 1)
+    prove is_jump(jumps, squares[at - 1], squares[at])
+    prove is_jump(jumps, squares[squares.size - at], squares[squares.size - 1 - at])
+  }
+}
+
+proof fn no_shorter_route_back(
+  jumps: [Vector],
+  board: Board,
+  start: Square,
+  end: Square,
+  distances: Distances,
+) {
+  require distances.is_finished(jumps, board, end)
+  claim every walk: Walk {
+    if is_route(jumps, board, start, end, walk.squares) {
+      distances.to(start) is some(d) and d < walk.squares.size
+    }
+  } by {
+    grows_slowly(jumps, board, end, distances, walk.squares, walk.squares.size - 1)
+  }
+}
+
+spec fn has_route(jumps: [Vector], board: Board, start: Square, end: Square, length: Int) -> Bool {
+  any walk: Walk {
+    is_route(jumps, board, start, end, walk.squares) and walk.squares.size == length + 1
+  }
+}
+
+proof fn traces_back(
+  jumps: [Vector],
+  board: Board,
+  start: Square,
+  distances: Distances,
+  end: Square,
+  length: Int,
+) {
+  require distances.is_traceable(jumps, board, start), distances.to(end) is some(d) and d == length
+  decreases length
+  claim has_route(jumps, board, start, end, length)
+
+  if length == 0 {
+    spec stay = Walk { squares: [start] }
+    prove is_route(jumps, board, start, end, stay.squares)
+  } else {
+    prove distances.has_neighbor_at(jumps, end, length - 1)
+    prove every closer: Square {
+      if is_jump(jumps, closer, end) and distances.to(closer) is some(d) and d == length - 1 {
+        has_route(jumps, board, start, end, length)
+      }
+    } by {
+      traces_back(jumps, board, start, distances, closer, length - 1)
+      route_extends(jumps, board, start, closer, end, length - 1)
+    }
+  }
+}
+
+proof fn route_extends(
+  jumps: [Vector],
+  board: Board,
+  start: Square,
+  end: Square,
+  next: Square,
+  length: Int,
+) {
+  require has_route(jumps, board, start, end, length), board.has(next), is_jump(jumps, end, next)
+  claim has_route(jumps, board, start, next, length + 1)
+
+  prove every walk: Walk {
+    if is_route(jumps, board, start, end, walk.squares) and walk.squares.size == length + 1 {
+      has_route(jumps, board, start, next, length + 1)
+    }
+  } by {
+    spec longer = Walk { squares: walk.squares + [next] }
+    prove is_route(jumps, board, start, next, longer.squares)
+  }
+}
+
+proof fn finished_is_fewest(jumps: [Vector], board: Board, start: Square, distances: Distances) {
+  require distances.is_finished(jumps, board, start)
+  claim every end: Square { is_fewest(jumps, board, start, end, distances.to(end)) } by {
+    if distances.to(end) is some(length) {
+      traces_back(jumps, board, start, distances, end, length)
+    }
+
+    prove every walk: Walk {
+      if is_route(jumps, board, start, end, walk.squares) {
+        distances.to(end) is some(d) and d < walk.squares.size
+      }
+    } by {
+      grows_slowly(jumps, board, start, distances, walk.squares, walk.squares.size - 1)
+    }
+  }
+}
