@@ -1,9 +1,9 @@
 // Sorts the squares of the endless board into classes that can't reach each other.
 import big { Integer }
 import ./exact { divide, whole }
-import ./lattice { Lattice, Mix, has_mix }
+import ./lattice { Lattice, has_difference, has_mix }
 import ./piece { Vector }
-import ./reach { Point, can_reach, point }
+import ./reach { can_reach, point }
 
 // A class, named by one of its squares.
 pub data Class { x: Integer, y: Integer }
@@ -40,21 +40,6 @@ pub proof fn classes_are_exact(jumps: [Vector], one: Vector, other: Vector) {
 spec fn Class.is_first_in(self, lattice: Lattice) -> Bool {
   (lattice.period.value() == 0 or 0 <= @x.value() < lattice.period.value())
     and (lattice.rise.value() == 0 or 0 <= @y.value() < lattice.rise.value())
-}
-
-proof fn has_difference(lattice: Lattice, a: Point, b: Point) {
-  require lattice.has(a), lattice.has(b)
-  claim lattice.has(point(a.x - b.x, a.y - b.y))
-
-  prove every m: Mix {
-    every n: Mix {
-      if lattice.square_at(m.level, m.rising) == a and lattice.square_at(n.level, n.rising) == b {
-        lattice.has(point(a.x - b.x, a.y - b.y))
-      }
-    }
-  } by {
-    has_mix(lattice, m.level - n.level, m.rising - n.rising)
-  }
 }
 
 proof fn first_is_unique(lattice: Lattice, a: Class, b: Class) {

@@ -1,9 +1,9 @@
 // Says of each square of a finite board whether the piece gets there, and if not, what stops it.
 import ./board { Board, Square }
-import ./lattice { Lattice }
+import ./lattice { Lattice, has_difference, has_mix }
 import ./piece { Vector }
 import ./reach { can_reach, point }
-import ./routes { Distances, is_fewest }
+import ./routes { Distances, Walk, is_fewest, is_jump, is_route }
 import ./rules
 
 pub type Status =
@@ -54,4 +54,44 @@ fn status_of(
   if not board.has(square) { return :hole }
   if distances.to(square) is some(distance) { return :reached(distance) }
   if rules.obstacle(lattice, start.offset_to(square)) is none { :cut_off } else { :other_class }
+}
+
+// If there's a divisibility reason, no board has a route, so `route` needn't search.
+pub proof fn obstacle_leaves_no_route(jumps: [Vector], board: Board, start: Square, end: Square) {
+  claim if rules.obstacle(Lattice.of(jumps), start.offset_to(end)) is not none {
+    every walk: Walk { not is_route(jumps, board, start, end, walk.squares) }
+  }
+
+  prove every walk: Walk {
+    if is_route(jumps, board, start, end, walk.squares) {
+      Lattice.of(jumps).has(point(end.x - start.x, end.y - start.y))
+    }
+  } by {
+    walk_stays_in_class(jumps, Lattice.of(jumps), walk.squares, walk.squares.size - 1)
+  }
+}
+
+proof fn walk_stays_in_class(jumps: [Vector], lattice: Lattice, squares: [Square], at: Int) {
+  require lattice.describes(jumps), 0 <= at < squares.size
+  require every i in 1..squares.size { is_jump(jumps, squares[i - 1], squares[i]) }
+  claim lattice.has(point(squares[at].x - squares[0].x, squares[at].y - squares[0].y))
+
+  has_mix(lattice, 0, 0)
+  if at > 0 {
+    walk_stays_in_class(jumps, lattice, squares, at - 1)
+    spec (first, from, to) = (squares[0], squares[at - 1], squares[at])
+    prove is_jump(jumps, from, to)
+    prove every i in 0..jumps.size {
+      lattice.has(point(jumps[i].x, jumps[i].y)) and lattice.has(point(-jumps[i].x, -jumps[i].y))
+    } by {
+      reach.jump_is_reached(jumps, i)
+      has_difference(lattice, point(0, 0), point(jumps[i].x, jumps[i].y))
+    }
+
+    has_difference(
+      lattice,
+      point(from.x - first.x, from.y - first.y),
+      point(from.x - to.x, from.y - to.y),
+    )
+  }
 }

@@ -20,6 +20,21 @@ pub proof fn has_mix(lattice: Lattice, level: Int, rising: Int) {
   prove lattice.square_at(mix.level, mix.rising) == lattice.square_at(level, rising)
 }
 
+pub proof fn has_difference(lattice: Lattice, a: Point, b: Point) {
+  require lattice.has(a), lattice.has(b)
+  claim lattice.has(point(a.x - b.x, a.y - b.y))
+
+  prove every m: Mix {
+    every n: Mix {
+      if lattice.square_at(m.level, m.rising) == a and lattice.square_at(n.level, n.rising) == b {
+        lattice.has(point(a.x - b.x, a.y - b.y))
+      }
+    }
+  } by {
+    has_mix(lattice, m.level - n.level, m.rising - n.rising)
+  }
+}
+
 proof fn leg_is_line_away(lattice: Lattice, jump: Vector, leg: Leg) {
   require lattice.has(leg.from)
   claim is_line_away(lattice, jump, leg.from.after(jump, leg.count))
