@@ -1,0 +1,50 @@
+#!/bin/sh
+# Runs the built program, $PROGRAM, on real files and on large inputs.
+set -eu
+
+# Runs the program, saves what it prints in the files out and err, and checks its exit code.
+leaper() {
+  wanted=$1
+  shift
+  code=0
+  "$PROGRAM" "$@" > out 2> err || code=$?
+  [ "$code" = "$wanted" ] || { echo "$1: exit code $code, not $wanted: $(cat err)"; exit 1; }
+}
+
+printed() {
+  grep -qF -- "$1" out || { echo "expected '$1' in: $(tail -n 5 out | cut -c 1-200)"; exit 1; }
+}
+
+leaper 0 --help
+printed 'usage: leaper'
+
+# The limits let it read the board that it's given, by name or from a pipe.
+printf '...\n##.\n...\n' > wall.txt
+leaper 0 route wazir --board wall.txt --from a1 --to a3
+printed '6 jumps: a1 b1 c1 c2 c3 b3 a3'
+leaper 1 route ferz --board - --from a1 --to c3 < wall.txt
+printed 'c3 is cut off from a1'
+leaper 2 map wazir --board missing.txt --from a1
+
+# The longest jumps span an area of (2^63 - 1)^2 + 1.
+longest=9223372036854775807
+leaper 0 describe $longest,1 -1,$longest
+printed 'Classes:    85070591730234615847396907784232501250'
+printed 'Extra jump: 1,0 would join'
+
+# Ten thousand leaps, each of which keeps to one color.
+leaper 0 describe $(seq 1 10000 | sed 's/.*/&00000000000001:&3/')
+printed 'Basis:      2,0 1,1'
+
+# A knight crosses an n by n board in 2 * floor((n + 1) / 3) jumps.
+leaper 0 route knight --size 2000x2000 --from a1 --to bxx2000
+printed '1,334 jumps: a1 '
+leaper 0 map camel --size 2000x2000 --from a1
+printed 'Reached from a1: 2,000,000 squares'
+printed 'Cut off by the edges (x): 0 squares'
+leaper 0 colors alfil --size 2000x2000
+printed 'Classes: 8 (8 shown)'
+
+# A route may take in every square.
+leaper 0 route wazir --size 1x1000000 --from a1 --to a1000000
+printed '999,999 jumps: a1 a2 '
