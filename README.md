@@ -1,3 +1,95 @@
 # Where a Leaper Can Go
 
-`leaper` analyzes an invented board game piece from its jump vectors.
+`leaper` analyzes an invented board game piece from its jump vectors. It finds the squares that the
+piece can ever reach on the endless board, and the fewest jumps on a finite one.
+
+Build it with `stet release -o out/leaper`, and put out/ on your PATH.
+
+## Describing a piece
+A piece is one or more jumps. Each can also be made in reverse. x runs to the right and y runs up.
+
+| Write | For |
+|-|-|
+| `3,-1` | that vector (and its reverse) |
+| `1:2` | that leap in all eight directions |
+| `knight` | a known leaper: wazir, ferz, dabbaba, knight, alfil, camel, zebra or giraffe |
+
+## The endless board
+`describe` reduces the jumps to a basis, counts the classes of squares that can't reach each other,
+and suggests a shortest extra jump that would join them. The basis is in Hermite normal form: at
+most one jump along a row, and at most one that goes up.
+
+    $ leaper describe camel
+    Jumps:      1,3 1,-3 3,1 3,-1 (and in reverse)
+    Basis:      2,0 1,1
+    Reaches:    the squares where x - y is a multiple of 2
+    Classes:    2
+    Extra jump: 1,0 would join all the classes
+
+`reach` asks about one square, by its offset from the piece.
+
+    $ leaper reach alfil --to 2,0
+    2,0 can never be reached.
+    For every jump, x - y is a multiple of 4, but for the offset 2,0 it is 2.
+
+`colors` draws the classes. On a terminal it paints them too, unless you pass `--color off`.
+
+    $ leaper colors 2,1 -1,2 --size 6x3
+    2  B C D E A B
+    1  D E A B C D
+    0  A B C D E A
+       0 1 2 3 4 5
+
+    The piece can travel between squares that have the same letter, and no others.
+    Classes: 5 (5 shown)
+
+## A finite board
+Squares are named as in chess, from a1 at the bottom left, and column aa follows z. The board is 8x8
+unless you give `--size WxH` or `--board FILE`. The file is a drawing with `.` for a square and `#`
+for a hole, and `-` reads it from standard input. A piece may leap over a hole, but can't land there.
+
+`route` finds a shortest route.
+
+    $ leaper route knight --from a1 --to b2
+    4 jumps: a1 b3 c5 d3 b2
+
+    $ printf '...\n##.\n...\n' | leaper route wazir --board - --from a1 --to a3
+    6 jumps: a1 b1 c1 c2 c3 b3 a3
+
+`map` shows the fewest jumps to every square. An `x` is a square that the piece could reach on the
+endless board, but that the edges or holes cut off.
+
+    $ leaper map zebra --size 5x5 --from c1
+    5  x 3 8 3 x
+    4  1 6 x 6 1
+    3  4 x x x 4
+    2  7 2 x 2 7
+    1  x 5 0 5 x
+       a b c d e
+
+    Reached from c1: 16 squares, in at most 8 jumps
+    In other classes (.): 0 squares
+    Cut off by the edges (x): 9 squares: a1 e1 c2 b3 c3 d3 c4 a5 e5
+
+The exit code is 1 if `reach` or `route` finds no way, 2 for bad input, 3 if output was lost, and
+102 if memory ran out. The whole board is kept in memory: a knight's map of 10,000 by 10,000 squares
+takes about 2 GB and 13 seconds.
+
+## What's proved, and what's only tested
+These are proved of every answer, for any piece and board:
+- A square is called unreachable on the endless board exactly when it is. The divisibility reason
+  is true of every jump, and false of that square.
+- The basis reaches just the squares that the jumps do, and pieces that reach the same squares get
+  the same basis.
+- Two squares are in the same class exactly when the piece can get from one to the other.
+- A suggested jump lets the piece reach every square. If there's no suggestion, either the piece
+  does already, or no one jump would be enough.
+- A route uses only the piece's jumps, lands only on the board, and is as short as any other. None
+  is given only if there's none.
+- Each distance on a map is the fewest jumps, and a square is marked as cut off exactly when the
+  endless board has a route to it and this board doesn't.
+
+These are only tested:
+- Reading jumps, squares and drawings, and turning the answers into text, letters and totals.
+- The number of classes, and that a suggested jump is a shortest one.
+- That each command finishes without crashing. Overflow and indexes are checked at run time.
