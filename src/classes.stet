@@ -31,10 +31,7 @@ pub proof fn classes_are_exact(jumps: [Vector], one: Vector, other: Vector) {
   spec from_b = point(other.x - b.x.value(), other.y - b.y.value())
   spec between = point(other.x - one.x, other.y - one.y)
   has_difference(lattice, from_b, from_a)
-  if lattice.has(between) {
-    has_difference(lattice, between, point(from_b.x - from_a.x, from_b.y - from_a.y))
-    first_is_unique(lattice, a, b)
-  }
+  if lattice.has(between) { first_is_unique(lattice, a, b) }
 }
 
 spec fn Class.is_first_in(self, lattice: Lattice) -> Bool {

@@ -52,7 +52,6 @@ pub fn suggest(jumps: [Vector]) -> Suggestion {
   extra = Vector { x: coordinate(slope.b_weight.neg()), y: coordinate(slope.a_weight) }
   proof {
     prove slope.gcd.value() == 1
-    has_mix(lattice, 0, 1)
     unit_area_joins(jumps, lattice, extra)
   }
 

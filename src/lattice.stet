@@ -49,14 +49,13 @@ pub fn Lattice.of(jumps: [Vector]) -> Lattice {
   claim result.describes(jumps)
 
   var lattice = Lattice { period: whole(0), shift: whole(0), rise: whole(0) }
-  proof zero_describes_no_jumps(lattice)
   for done, jump in jumps {
+    // The basis so far reaches just what the jumps so far do.
     invariant lattice.describes(jumps[..done])
 
     spec before = lattice
     lattice = lattice.with_jump(jump)
     proof extension_describes(before, jumps[..done], jump, lattice)
-    prove jumps[..done] + [jump] == jumps[..done + 1]
   }
 
   lattice

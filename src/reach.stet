@@ -34,12 +34,6 @@ proof fn plan_reaches(jumps: [Vector], plan: Plan) {
   claim can_reach(jumps, end_of(jumps, plan.counts))
 }
 
-pub proof fn no_jumps_stay(target: Point) {
-  claim can_reach([], target) == (target == point(0, 0))
-
-  plan_reaches([], Plan { counts: [] })
-}
-
 // Whatever is reached can be left by a new jump, any number of times.
 pub proof fn reach_extends(jumps: [Vector], jump: Vector, from: Point, count: Int) {
   require can_reach(jumps, from)
@@ -63,30 +57,15 @@ pub proof fn reach_splits(jumps: [Vector], jump: Vector, target: Point) {
   claim any leg: Leg {
     can_reach(jumps, leg.from) and leg.from.after(jump, leg.count) == target
   }
-
-  prove every plan: Plan {
-    if plan.counts.size == jumps.size + 1 and end_of(jumps + [jump], plan.counts) == target {
-      any leg: Leg {
-        can_reach(jumps, leg.from) and leg.from.after(jump, leg.count) == target
-      }
-    }
-  } by {
-    spec counts = plan.counts[..jumps.size]
-    plan_reaches(jumps, Plan { counts })
-    spec last = Leg { from: end_of(jumps, counts), count: plan.counts[jumps.size] }
-    prove can_reach(jumps, last.from) and last.from.after(jump, last.count) == target
-  }
 }
 
 proof fn start_is_reached(jumps: [Vector]) {
   claim can_reach(jumps, point(0, 0))
 
-  no_jumps_stay(point(0, 0))
   if jumps.last() is some(last) {
     spec earlier = jumps[..jumps.size - 1]
     start_is_reached(earlier)
     reach_extends(earlier, last, point(0, 0), 0)
-    prove earlier + [last] == jumps
   }
 }
 
@@ -95,7 +74,6 @@ pub proof fn jump_is_reached(jumps: [Vector], at: Int) {
   claim can_reach(jumps, point(jumps[at].x, jumps[at].y))
 
   spec (earlier, last) = (jumps[..jumps.size - 1], jumps[jumps.size - 1])
-  prove earlier + [last] == jumps
   if at == earlier.size {
     start_is_reached(earlier)
     reach_extends(earlier, last, point(0, 0), 1)

@@ -77,7 +77,10 @@ pub fn distances_from(jumps: [Vector], board: Board, start: Square) -> Distances
   distances.set(start, 0)
   var frontier: List<Square> = [start], distance: Size = 0
   while not frontier.is_empty() {
+    // No distance is too small, since each can be traced back to the start.
     invariant distances.is_traceable(jumps, board, start)
+
+    // None is too large, since every jump from behind the frontier has been tried.
     invariant distances.is_searched_to(jumps, board, frontier, distance)
 
     spec (before, passed) = (distances, frontier)
@@ -104,10 +107,6 @@ fn advance(
 
   var found = List<Square>()
   for done, square in frontier {
-    invariant distances.adds(old distances, found, distance + 1)
-    invariant are_past(jumps, board, frontier, found)
-    invariant every earlier in frontier[..done] { distances.surrounds(jumps, board, earlier) }
-
     around = neighbors(jumps, board, square)
     for tried, next in around {
       invariant distances.adds(old distances, found, distance + 1)
@@ -159,11 +158,7 @@ fn neighbors(jumps: [Vector], board: Board, square: Square) -> List<Square> {
   }
 
   var found = List<Square>()
-  for done, jump in jumps {
-    invariant every next: Square {
-      found.has(next) == (board.has(next) and is_jump(jumps[..done], square, next))
-    }
-
+  for jump in jumps {
     if landing(board, square, jump) is some(next) { found.push(next) }
     if landing(board, square, jump.reversed()) is some(next) { found.push(next) }
   }

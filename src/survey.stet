@@ -76,16 +76,13 @@ proof fn walk_stays_in_class(jumps: [Vector], lattice: Lattice, squares: [Square
   require every i in 1..squares.size { is_jump(jumps, squares[i - 1], squares[i]) }
   claim lattice.has(point(squares[at].x - squares[0].x, squares[at].y - squares[0].y))
 
-  has_mix(lattice, 0, 0)
   if at > 0 {
     walk_stays_in_class(jumps, lattice, squares, at - 1)
     spec (first, from, to) = (squares[0], squares[at - 1], squares[at])
-    prove is_jump(jumps, from, to)
     prove every i in 0..jumps.size {
       lattice.has(point(jumps[i].x, jumps[i].y)) and lattice.has(point(-jumps[i].x, -jumps[i].y))
     } by {
       reach.jump_is_reached(jumps, i)
-      has_difference(lattice, point(0, 0), point(jumps[i].x, jumps[i].y))
     }
 
     has_difference(

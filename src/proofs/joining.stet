@@ -89,8 +89,9 @@ proof fn unit_area_joins(jumps: [Vector], lattice: Lattice, extra: Vector) {
   prove every target: Point { can_reach(jumps + [extra], target) } by {
     spec along = target.x * extra.y - target.y * extra.x
     spec across = shift * target.y - rise * target.x
-    has_mix(lattice, 0, along)
     reach.reach_extends(jumps, extra, lattice.square_at(0, along), across)
+
+    // Going along the line and then across it ends at the target.
     prove lattice.square_at(0, along).after(extra, across) == target
   }
 }

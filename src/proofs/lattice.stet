@@ -15,9 +15,6 @@ spec fn is_line_away(lattice: Lattice, jump: Vector, target: Point) -> Bool {
 
 pub proof fn has_mix(lattice: Lattice, level: Int, rising: Int) {
   claim lattice.has(lattice.square_at(level, rising))
-
-  spec mix = Mix { level, rising }
-  prove lattice.square_at(mix.level, mix.rising) == lattice.square_at(level, rising)
 }
 
 pub proof fn has_difference(lattice: Lattice, a: Point, b: Point) {
@@ -35,21 +32,6 @@ pub proof fn has_difference(lattice: Lattice, a: Point, b: Point) {
   }
 }
 
-proof fn leg_is_line_away(lattice: Lattice, jump: Vector, leg: Leg) {
-  require lattice.has(leg.from)
-  claim is_line_away(lattice, jump, leg.from.after(jump, leg.count))
-}
-
-proof fn zero_describes_no_jumps(lattice: Lattice) {
-  require lattice.period.value() == 0, lattice.rise.value() == 0
-  claim lattice.describes([])
-
-  has_mix(lattice, 0, 0)
-  prove every target: Point { lattice.has(target) == can_reach([], target) } by {
-    reach.no_jumps_stay(target)
-  }
-}
-
 pub proof fn extension_describes(smaller: Lattice, jumps: [Vector], jump: Vector, larger: Lattice) {
   require smaller.describes(jumps), larger.is_extension(smaller, jump)
   claim larger.describes(jumps + [jump])
@@ -61,13 +43,7 @@ pub proof fn extension_describes(smaller: Lattice, jumps: [Vector], jump: Vector
   }
 
   prove every target: Point {
-    if is_line_away(smaller, jump, target) { can_reach(jumps + [jump], target) }
-  }
-
-  prove every target: Point {
     if can_reach(jumps + [jump], target) { is_line_away(smaller, jump, target) }
-  } by {
-    reach.reach_splits(jumps, jump, target)
   }
 }
 
@@ -123,8 +99,6 @@ proof fn trade_extends(
     spec level = periods * columns.s
     spec rising = mix.rising * rows.s - periods * columns.t * rows.q
     spec count = mix.rising * rows.t + periods * columns.t * rows.p
-    has_mix(before, level, rising)
-    leg_is_line_away(before, jump, Leg { from: before.square_at(level, rising), count })
     prove before.square_at(level, rising).after(jump, count)
       == after.square_at(mix.level, mix.rising)
   }
@@ -139,16 +113,7 @@ proof fn trade_extends(
     spec rising = mix.rising * rows.p + leg.count * rows.q
     spec levels = leg.count * rows.s - mix.rising * rows.t
     spec level = mix.level * columns.p + levels * columns.q + rising * wraps
-    has_mix(after, level, rising)
     prove after.square_at(level, rising) == leg.from.after(jump, leg.count)
-  }
-
-  prove every target: Point {
-    if after.has(target) { is_line_away(before, jump, target) }
-  }
-
-  prove every target: Point {
-    if is_line_away(before, jump, target) { after.has(target) }
   }
 }
 

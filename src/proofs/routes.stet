@@ -101,9 +101,6 @@ proof fn search_goes_on(
   claim after.is_searched_to(jumps, board, found, distance + 1)
 
   prove every square in found { after.has_neighbor_at(jumps, square, distance) }
-  prove every square: Square {
-    if before.to(square) is some(d) and d > 0 { after.has_neighbor_at(jumps, square, d - 1) }
-  }
 }
 
 // Along any route, from either end, the distance grows by at most 1 with each jump.
@@ -125,8 +122,6 @@ proof fn grows_slowly(
 
   if at > 0 {
     grows_slowly(jumps, board, start, distances, squares, at - 1)
-    prove is_jump(jumps, squares[at - 1], squares[at])
-    prove is_jump(jumps, squares[squares.size - at], squares[squares.size - 1 - at])
   }
 }
 
