@@ -71,9 +71,13 @@ endless board, but that the edges or holes cut off.
     In other classes (.): 0 squares
     Cut off by the edges (x): 9 squares: a1 e1 c2 b3 c3 d3 c4 a5 e5
 
-The exit code is 1 if `reach` or `route` finds no way, 2 for bad input, 3 if output was lost, and
-102 if memory ran out. The whole board is kept in memory: a knight's map of 10,000 by 10,000 squares
-takes about 2 GB and 13 seconds.
+The exit code is 1 if `reach` or `route` finds no way, 2 for bad input, and 3 if output was lost.
+
+The whole board is kept in memory: a knight's map of 10,000 by 10,000 squares takes about 2 GB and
+13 seconds. A board that's too large for the machine isn't refused beforehand. Under a limit such as
+`ulimit -v`, `leaper` says that it ran out of memory, and exits with 102. With no limit, it can fill
+the machine's memory and be killed by the system, with no message (a shell shows 137). So set a
+limit before you try a huge board.
 
 ## What's proved, and what's only tested
 These are proved of every answer, for any piece and board:
