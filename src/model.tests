@@ -1,4 +1,5 @@
 // Slow and obvious answers to test against, which use none of the program's logic.
+import big { Integer, Nat }
 import ./piece { Vector }
 
 pub type Small = Int where -4 <= it <= 4
@@ -34,4 +35,82 @@ pub fn flood(jumps: [Vector]) -> Set<Vector> {
   }
 
   reached
+}
+
+// A square or a jump that may be too far for 64 bits, as a basis vector can be.
+pub data Far { x: Integer, y: Integer }
+
+pub fn far(vector: Vector) -> Far {
+  Far { x: Integer.from_int(vector.x), y: Integer.from_int(vector.y) }
+}
+
+// The common factor of some jumps' coordinates, and that of the areas that their pairs span. If the
+// area isn't 0, it's the number of classes.
+pub data Factors { coordinate: Nat, area: Nat }
+
+pub fn factors(jumps: [Far]) -> Factors {
+  var coordinate = Nat.zero(), area = Nat.zero()
+  for at, a in jumps {
+    coordinate = coordinate.gcd(a.x.magnitude).gcd(a.y.magnitude)
+    for b in jumps[..at] { area = area.gcd(a.x.mul(b.y).sub(a.y.mul(b.x)).magnitude) }
+  }
+
+  Factors { coordinate, area }
+}
+
+// A jump to a square that's out of reach would change one of the factors, and no other jump would.
+// Unlike a flood, this works for jumps of any size.
+pub fn reaches(jumps: [Far], target: Far) -> Bool { factors(jumps + [target]) == factors(jumps) }
+
+test "the two models of the endless board agree" (pairs: SmallPiece) {
+  jumps = vectors(pairs)
+  reached = flood(jumps)
+  for square in nearby_squares() {
+    expect reaches(jumps.map(jump => far(jump)), far(square)) == reached.has(square)
+  }
+}
+
+// What a user might write for a jump.
+pub type Word = short(Small, Small) | long(Vector) | leap(Small, Small) | name(Known)
+
+pub type Words = List<Word> where 1 <= it.size <= 3
+
+// These come from the literature of fairy chess, and not from the program's own table.
+pub table Known | across: Int | up: Int {
+  wazir         | 1           | 0
+  dabbaba       | 2           | 0
+  ferz          | 1           | 1
+  knight        | 2           | 1
+  camel         | 3           | 1
+  giraffe       | 4           | 1
+  alfil         | 2           | 2
+  zebra         | 3           | 2
+}
+
+pub fn spelled(words: [Word]) -> List<Text> {
+  words.map(word => match word {
+    :short(x, y) => "{x},{y}"
+    :long(vector) => "{vector.x},{vector.y}"
+    :leap(m, n) => "{m}:{n}"
+    :name(known) => "{known.name}"
+  })
+}
+
+// Returns the jumps that the words stand for, though not always their reverses.
+pub fn jumps_of(words: [Word]) -> List<Vector> {
+  words.flat_map(word => match word {
+    :short(x, y) => [Vector { x, y }]
+    :long(vector) => [vector]
+    :leap(m, n) => leaps(m, n)
+    :name(known) => leaps(known.across, known.up)
+  })
+}
+
+fn leaps(m: Int, n: Int) -> List<Vector> {
+  wanted = [m.abs(), n.abs()].sorted()
+  nearby_squares().filter(jump => jump.y >= 0 and [jump.x.abs(), jump.y].sorted() == wanted)
+}
+
+pub fn with_reverses(jumps: [Vector]) -> Set<Vector> {
+  Set.of(jumps + jumps.map(jump => Vector { x: -jump.x, y: -jump.y }))
 }
