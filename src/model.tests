@@ -1,5 +1,6 @@
 // Slow and obvious answers to test against, which use none of the program's logic.
 import big { Integer, Nat }
+import ./board { Square }
 import ./piece { Vector }
 
 pub type Small = Int where -4 <= it <= 4
@@ -114,3 +115,76 @@ fn leaps(m: Int, n: Int) -> List<Vector> {
 pub fn with_reverses(jumps: [Vector]) -> Set<Vector> {
   Set.of(jumps + jumps.map(jump => Vector { x: -jump.x, y: -jump.y }))
 }
+
+pub fn is_one_jump(jumps: [Vector], a: Square, b: Square) -> Bool {
+  jumps.has(Vector { x: b.x - a.x, y: b.y - a.y })
+    or jumps.has(Vector { x: a.x - b.x, y: a.y - b.y })
+}
+
+// Improves every distance by every jump, until none changes.
+pub fn slow_distances(jumps: [Vector], squares: [Square], start: Square) -> Map<Square, Int> {
+  var best = Map.of_pairs([(start, 0)])
+  loop {
+    before = copy best
+    for a, distance in before {
+      for b in squares.filter(square => is_one_jump(jumps, a, square)) {
+        best[b] = min(best.get(b) else distance + 1, distance + 1)
+      }
+    }
+
+    if best == before { return best }
+  }
+}
+
+pub type Short = Int where 1 <= it <= 6
+
+// A wide board has columns past z, and a tall one has rows past 9.
+pub type Shape = small(Short, Short) | wide | tall
+
+pub fn Shape.sides(self) -> (Int, Int) {
+  match self {
+    :small(width, height) => (width, height)
+    :wide => (28, 2)
+    :tall => (3, 11)
+  }
+}
+
+// A board and a square to start on, which is never a hole. Both pick from the squares by number.
+pub data Sketch { shape: Shape, holes: List<u8>, pick: u8 }
+
+fn Sketch.square_at(self, number: Int) -> Square {
+  (width, height) = @shape.sides()
+  Square { x: number % width, y: number / width % height }
+}
+
+pub fn Sketch.start(self) -> Square { @square_at(@pick) }
+
+// Returns the squares that aren't holes, by rows from the bottom.
+pub fn Sketch.squares(self) -> List<Square> {
+  (width, height) = @shape.sides()
+  holes = @holes.map(number => @square_at(number))
+  List
+    .filled_by(width * height, number => @square_at(number))
+    .filter(square => square == @start() or not holes.has(square))
+}
+
+pub fn Sketch.drawing(self) -> Text {
+  (width, height) = @shape.sides()
+  squares = @squares()
+  var text = ""
+  for y in reverse 0..height {
+    for x in 0..width {
+      text.add(if squares.has(Square { x, y }) { "." } else { "#" })
+    }
+
+    text.add("\n")
+  }
+
+  text
+}
+
+pub fn column_name(x: Int) -> Text {
+  "a b c d e f g h i j k l m n o p q r s t u v w x y z aa ab".split_text(" ")[x]
+}
+
+pub fn square_name(square: Square) -> Text { "{column_name(square.x)}{square.y + 1}" }

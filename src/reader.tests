@@ -63,3 +63,32 @@ pub fn conditions(text: Str) -> List<Condition> {
   if text == "every square" { return [] }
   blanks(text, "the squares where _")[0].split_text(" and ").map(part => condition(part))
 }
+
+// Returns a picture's labels, by the names of their column and row. Each label has to end directly
+// above the end of its column's name.
+pub fn labels(picture: Str) -> Map<(Text, Text), Text> {
+  lines = picture.lines()
+  footer = lines[lines.size - 1]
+  columns = footer.words().list()
+  var found = Map<(Text, Text), Text>()
+  for line in lines[..lines.size - 1] {
+    expect word_ends(line)[1..] == word_ends(footer)
+    words = line.words().list()
+    for at, column in columns { found[("{column}", "{words[0]}")] = words[at + 1] }
+  }
+
+  expect found.size == columns.size * (lines.size - 1)
+  found
+}
+
+fn word_ends(line: Str) -> List<Int> {
+  List
+    .filled_by(line.size, at => at)
+    .filter(at => line[at] != ' ' and (at + 1 == line.size or line[at + 1] == ' '))
+}
+
+// Reads a count such as "1 jump" or "1,200 jumps".
+pub fn count(text: Str, noun: Str) -> Int {
+  if text == "1 {noun}" { return 1 }
+  blanks(text, "_ {noun}s")[0].replace(",", "").to_int() else panic("{text} isn't a count")
+}

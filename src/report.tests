@@ -1,6 +1,7 @@
 // These tests read back what's printed for generated pieces, and check it against the models.
 import big { Nat }
-import ./model { Far, Small, Words, factors, far, reaches }
+import ./board { parse_drawing }
+import ./model { Far, Shape, Sketch, Small, Words, factors, far, reaches, square_name }
 import ./reader { blanks }
 
 // The squares on which to try a sentence. The far ones are in the piece's reach, or just beside it.
@@ -120,4 +121,130 @@ fn expect_true_verdict(jumps: [Vector], target: Vector) {
 test "reach gives a true verdict, and a true reason" (words: Words, target: Vector) {
   jumps = model.jumps_of(words)
   for square in model.nearby_squares() + [target] { expect_true_verdict(jumps, square) }
+}
+
+test "two squares have the same letter just if the piece can travel between them" (
+  words: Words,
+  shape: Shape,
+) {
+  jumps = model.jumps_of(words)
+  piece = jumps.map(jump => far(jump))
+  (width, height) = shape.sides()
+  answer = colors(jumps, Dimensions { width, height }, false)
+  said = blanks(answer.text, """
+    _
+
+    The piece can travel between squares that have the same letter, and no others.
+    Classes: _ (_ shown)
+
+    """)
+
+  labels = reader.labels(said[0])
+  expect labels.size == width * height and not answer.is_negative
+
+  // Each square is compared with the first one of every letter so far.
+  var firsts = Map<Text, Vector>()
+  for y in 0..height {
+    for x in 0..width {
+      label = labels.get(("{x}", "{y}")) else panic("{x},{y} isn't drawn")
+      for other, first in firsts {
+        expect (other == label) == reaches(piece, far(Vector { x: x - first.x, y: y - first.y }))
+      }
+
+      if not firsts.has(label) { firsts[label] = Vector { x, y } }
+    }
+  }
+
+  for at, label in firsts.keys().first_items(28) {
+    expect label == model.column_name(at).upper_ascii()
+  }
+
+  expect_true_class_count(said[1], piece)
+  expect said[2] == "{firsts.size}"
+}
+
+test "paint changes no letter, and a class has one paint of twelve" (words: Words, shape: Shape) {
+  jumps = model.jumps_of(words)
+  (width, height) = shape.sides()
+  parts = colors(jumps, Dimensions { width, height }, true).text.split_text("\u{1b}[30;48;5;")
+  var plain = "{parts[0]}", paints = Map<Text, Text>()
+  for part in parts[1..] {
+    said = blanks(part, "_m_\u{1b}[0m_")
+    expect paints.get_or_insert("{said[1].trim()}", said[0]) == said[0]
+    plain.add(said[1] + said[2])
+  }
+
+  expect parts.size - 1 == width * height
+  expect plain == colors(jumps, Dimensions { width, height }, false).text
+  expect Set.of(paints.values()).size == min(paints.size, 12)
+}
+
+fn offset_between(start: Square, end: Square) -> Vector {
+  Vector { x: end.x - start.x, y: end.y - start.y }
+}
+
+test "a printed route is legal and shortest, and a refusal is true" (words: Words, sketch: Sketch) {
+  jumps = model.jumps_of(words)
+  (start, squares) = (sketch.start(), sketch.squares())
+  by_name = Map.of(squares, square => (square_name(square), square))
+  distances = model.slow_distances(jumps, squares, start)
+  for end in squares {
+    answer = route(jumps, parse_drawing(sketch.drawing()), start, end)
+    (from, to, offset) = (square_name(start), square_name(end), offset_between(start, end))
+    expect answer.is_negative != distances.has(end)
+    if distances.get(end) is some(distance) {
+      said = blanks(answer.text, "_: _\n")
+      walk = said[1].split_text(" ").map(name => by_name.get(name) else panic("{name} is off"))
+      expect reader.count(said[0], "jump") == distance and walk.size == distance + 1
+      expect walk.first() == start and walk.last() == end
+      for at in 1..walk.size { expect model.is_one_jump(jumps, walk[at - 1], walk[at]) }
+    } else if reaches(jumps.map(jump => far(jump)), far(offset)) {
+      expect answer.text
+        == "{to} is cut off from {from} by the edges. The endless board has a route.\n"
+    } else {
+      said = blanks(answer.text, "{to} can never be reached from {from}, on any board.\n_")
+      expect_true_reason(said[0], jumps, offset)
+    }
+  }
+}
+
+test "every mark and total of a map is true" (words: Words, sketch: Sketch) {
+  jumps = model.jumps_of(words)
+  (start, squares) = (sketch.start(), sketch.squares())
+  answer = map(jumps, parse_drawing(sketch.drawing()), start)
+  said = blanks(answer.text, """
+    _
+
+    Reached from {square_name(start)}: _, in at most _
+    In other classes (.): _
+    Cut off by the edges (x): _
+
+    """)
+
+  distances = model.slow_distances(jumps, squares, start)
+  missed = squares.filter(square => not distances.has(square))
+  cut_off = missed.filter(square => {
+    reaches(jumps.map(jump => far(jump)), far(offset_between(start, square)))
+  })
+
+  (width, height) = sketch.shape.sides()
+  labels = reader.labels(said[0])
+  expect labels.size == width * height and not answer.is_negative
+  for y in 0..height {
+    for x in 0..width {
+      square = Square { x, y }
+      label = labels.get((model.column_name(x), "{y + 1}")) else panic("{x},{y} isn't drawn")
+      expect (label == "#") == not squares.has(square)
+      expect (label == "x") == cut_off.has(square)
+      expect (label == ".") == (missed.has(square) and not cut_off.has(square))
+      expect label.to_int() == distances.get(square)
+    }
+  }
+
+  expect reader.count(said[1], "square") == distances.size
+  expect reader.count(said[2], "jump") == distances.values().max()
+  expect reader.count(said[3], "square") == missed.size - cut_off.size
+  (count, listed) = said[4].cut_text(": ")
+  expect reader.count(count, "square") == cut_off.size
+  expect (listed else "") == cut_off.map(square => square_name(square)).join(" ")
 }

@@ -1,28 +1,6 @@
 import ./board { parse_drawing }
-import ./model { SmallPiece }
+import ./model { Short, SmallPiece, is_one_jump, slow_distances }
 import ./piece
-
-type Short = Int where 1 <= it <= 6
-
-fn is_one_jump(jumps: [Vector], a: Square, b: Square) -> Bool {
-  jumps.has(Vector { x: b.x - a.x, y: b.y - a.y })
-    or jumps.has(Vector { x: a.x - b.x, y: a.y - b.y })
-}
-
-// Improves every distance by every jump, until none changes.
-fn slow_distances(jumps: [Vector], squares: [Square], start: Square) -> Map<Square, Int> {
-  var best = Map.of_pairs([(start, 0)])
-  loop {
-    before = copy best
-    for a, distance in before {
-      for b in squares.filter(square => is_one_jump(jumps, a, square)) {
-        best[b] = min(best.get(b) else distance + 1, distance + 1)
-      }
-    }
-
-    if best == before { return best }
-  }
-}
 
 fn expect_shortest_routes(jumps: [Vector], board: Board, squares: [Square], start: Square) {
   expected = slow_distances(jumps, squares, start)
