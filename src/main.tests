@@ -1,5 +1,6 @@
 // These tests run the real main on a simulated machine.
 import server/scenarios { CommandResult, run_command }
+import ./model { Sketch, square_name }
 
 fn with_tool(scene: fn()) {
   files = [("wall", "...\n##.\n...\n"), ("ragged", "...\n..\n"), ("typo", "..o\n"), ("empty", "")]
@@ -235,4 +236,67 @@ test "map widens its columns for long routes" with scenarios {
     expect run_command("map wazir --size 11x1 --from a1").stdout
       .starts_with("1   0  1  2  3  4  5  6  7  8  9 10\n    a  b  c")
   })
+}
+
+fn result_of(answer: Answer) -> CommandResult {
+  CommandResult { exit_code: if answer.is_negative { 1 } else { 0 }, stdout: answer.text }
+}
+
+// report.tests checks the answers. This checks that each command asks the right question.
+test "each command passes on what it was given" (
+  words: model.Words,
+  sketch: Sketch,
+  target: Vector,
+  pick: u8,
+) with scenarios {
+  with_tool(() => {
+    jumps = piece.parse_jumps(model.spelled(words))
+    spelled = model.spelled(words).join(" ")
+    expect run_command("describe {spelled}") == result_of(report.describe(jumps))
+    expect run_command("reach {spelled} --to {target.x},{target.y}")
+      == result_of(report.reach(jumps, target))
+
+    (width, height) = sketch.shape.sides()
+    size = Dimensions { width, height }
+    expect run_command("colors {spelled} --size {width}x{height}")
+      == result_of(report.colors(jumps, size, false))
+
+    (start, end) = (sketch.start(), sketch.squares()[Int(pick) % sketch.squares().size])
+    (from, to) = ("--from {square_name(start)}", "--to {square_name(end)}")
+    expect run_command("map {spelled} --size {width}x{height} {from}")
+      == result_of(report.map(jumps, Board.rectangle(size), start))
+
+    drawn = board.parse_drawing(sketch.drawing())
+    expect run_command("map {spelled} --board - {from}", input: sketch.drawing())
+      == result_of(report.map(jumps, drawn, start))
+    expect run_command("route {spelled} --board - {from} {to}", input: sketch.drawing())
+      == result_of(report.route(jumps, drawn, start, end))
+  })
+}
+
+test "a board is 8x8, and colors draws 12x12, unless there's a size" with scenarios {
+  with_tool(() => {
+    expect run_command("map camel --from a1") == run_command("map camel --from a1 --size 8x8")
+    expect run_command("colors camel") == run_command("colors camel --size 12x12")
+  })
+}
+
+test "the README's zebra" with scenarios {
+  with_tool(
+    () => expect_answer(
+      "map zebra --size 5x5 --from c1",
+      """
+        5  x 3 8 3 x
+        4  1 6 x 6 1
+        3  4 x x x 4
+        2  7 2 x 2 7
+        1  x 5 0 5 x
+           a b c d e
+
+        Reached from c1: 16 squares, in at most 8 jumps
+        In other classes (.): 0 squares
+        Cut off by the edges (x): 9 squares: a1 e1 c2 b3 c3 d3 c4 a5 e5
+        """,
+    )
+  )
 }

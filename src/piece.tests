@@ -1,3 +1,5 @@
+import ./model { Known, Words, with_reverses }
+
 fn jumps_of(words: [Text]) -> Text { parse_jumps(words).map(jump => "{jump}").join(" ") }
 
 test "a vector is one jump, and a leap or a name has every direction" {
@@ -23,3 +25,20 @@ test "a number has to fit in 64 bits, and so does its negative" {
 }
 
 test "a printed vector reads back" (vector: Vector) { expect parse_vector("{vector}") == vector }
+
+test "the zebra and the giraffe" {
+  expect jumps_of(["zebra"]) == "2,3 2,-3 3,2 3,-2"
+  expect jumps_of(["giraffe"]) == "1,4 1,-4 4,1 4,-1"
+}
+
+test "each name is the leaper that's known by it" {
+  known = each(Known.all)
+  expect with_reverses(parse_jumps([known.name])) == with_reverses(model.jumps_of([:name(known)]))
+  expect Leaper.all.size == Known.all.size
+}
+
+test "the jumps are those that the words stand for, once each" (words: Words) {
+  jumps = parse_jumps(model.spelled(words))
+  expect with_reverses(jumps) == with_reverses(model.jumps_of(words))
+  for at, jump in jumps { expect not with_reverses(jumps[..at]).has(jump) }
+}

@@ -26,6 +26,13 @@ leaper 1 route ferz --board - --from a1 --to c3 < wall.txt
 printed 'c3 is cut off from a1'
 leaper 2 map wazir --board missing.txt --from a1
 
+# Output that can't be written is reported.
+if [ -e /dev/full ]; then
+  code=0
+  "$PROGRAM" describe knight > /dev/full 2> err || code=$?
+  [ "$code" = 3 ] && grep -q 'output was lost' err || { echo "lost output gave $code"; exit 1; }
+fi
+
 # The longest jumps span an area of (2^63 - 1)^2 + 1.
 longest=9223372036854775807
 leaper 0 describe $longest,1 -1,$longest
