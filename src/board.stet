@@ -7,7 +7,7 @@ pub data Dimensions { width: Side, height: Side }
 
 // Reads a width and a height, as in "10x8". No list could hold more squares than this accepts.
 pub fn parse_dimensions(text: Str) -> Dimensions? {
-  sides = try piece.parse_vector(text, "x")
+  sides = try piece.parse_vector(text, 'x')
   (width, height) = (try Side.of(sides.x), try Side.of(sides.y))
   if width > Size.max_items() / height { return none }
   Dimensions { width, height }
