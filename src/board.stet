@@ -53,11 +53,51 @@ pub fn Board.has(self, square: Square) -> Bool {
 
 pub type BadDrawing = empty | unknown_mark(line: Int) | uneven(line: Int)
 
+spec fn marks_of(line: [u8]) -> [u8] { line.filter(mark => mark != ' ' and mark != '\t') }
+
+// The marks of each line that has any, from the top down.
+spec fn drawn_rows(lines: [Str]) -> [[u8]] {
+  last = lines.last() else return []
+  above = drawn_rows(lines[..lines.size - 1])
+  if marks_of(last).size == 0 { above } else { above + [marks_of(last)] }
+}
+
+spec fn has_known_marks(row: [u8]) -> Bool {
+  every mark in row { mark == '.' or mark == '#' }
+}
+
+spec fn is_well_drawn(rows: [[u8]]) -> Bool {
+  every row in rows { has_known_marks(row) and row.size == rows[0].size }
+}
+
+spec fn is_row_of(row: [Bool], marks: [u8]) -> Bool {
+  row.size == marks.size and every x in 0..row.size { row[x] == (marks[x] == '.') }
+}
+
 // Reads a line for each row, from the top down, with . for a square and # for a hole. Spaces and
 // blank lines are ignored.
 pub fn parse_drawing(text: Str) -> Board {
+  spec drawn = drawn_rows(text.lines())
+  claim succeeds == (drawn.size > 0 and is_well_drawn(drawn))
+  claim if succeeds {
+    result.size.width == drawn[0].size and result.size.height == drawn.size
+  }
+
+  claim if succeeds {
+    every square: Square {
+      result.has(square)
+        == (square.y < drawn.size and drawn[drawn.size - 1 - square.y].get(square.x) == '.')
+    }
+  }
+
   var rows = List<List<Bool>>()
-  for index, line in text.lines() {
+  lines = text.lines()
+  for index, line in lines {
+    invariant is_well_drawn(drawn_rows(lines[..index]))
+      and rows.size == drawn_rows(lines[..index]).size
+    invariant every y, row in rows { is_row_of(row, drawn_rows(lines[..index])[y]) }
+
+    proof drawing_grows(lines, index + 1)
     row = parse_row(line) else fail BadDrawing.unknown_mark(index + 1)
     if row.is_empty() { continue }
     if rows.first() is some(top) and top.size != row.size { fail BadDrawing.uneven(index + 1) }
@@ -70,8 +110,14 @@ pub fn parse_drawing(text: Str) -> Board {
 }
 
 fn parse_row(line: Str) -> List<Bool>? {
+  claim (result is not none) == has_known_marks(marks_of(line))
+  claim if result is some(row) { is_row_of(row, marks_of(line)) }
+
   var row = List<Bool>()
-  for mark in line.bytes {
+  for done, mark in line.bytes {
+    invariant has_known_marks(marks_of(line.bytes[..done]))
+      and is_row_of(row, marks_of(line.bytes[..done]))
+
     match mark {
       '.' => row.push(true)
       '#' => row.push(false)
@@ -81,4 +127,10 @@ fn parse_row(line: Str) -> List<Bool>? {
   }
 
   row
+}
+
+// No later line can mend a drawing that starts badly.
+proof fn drawing_grows(lines: [Str], count: Int) {
+  require 0 <= count <= lines.size
+  claim drawn_rows(lines[..count]).is_prefix_of(drawn_rows(lines))
 }
