@@ -1,5 +1,5 @@
 // Finite boards, and their squares.
-import ./picture
+import ./picture { is_letters, rank_of }
 import ./piece { Vector }
 
 pub type Side = Int where 1 <= it <= Size.max_items()
@@ -7,6 +7,12 @@ pub data Dimensions { width: Side, height: Side }
 
 // Reads a width and a height, as in "10x8". No list could hold more squares than this accepts.
 pub fn parse_dimensions(text: Str) -> Dimensions? {
+  claim every size: Dimensions {
+    (result == size)
+      == (piece.spells(text, 'x', Vector { x: size.width, y: size.height })
+        and size.width * size.height <= 1 << 48)
+  }
+
   sides = try piece.parse_vector(text, 'x')
   (width, height) = (try Side.of(sides.x), try Side.of(sides.y))
   if width > Size.max_items() / height { return none }
@@ -16,16 +22,31 @@ pub fn parse_dimensions(text: Str) -> Dimensions? {
 // A column and a row, counted from 0 at the bottom left. It's written as in chess, so that's a1.
 pub data Square { x: Size, y: Size }
 
+// The text is the letters of the square's column, and then the number of its row.
+pub spec fn Square.is_named(self, text: [u8]) -> Bool {
+  at = text.find_where(byte => byte is not 'a'..='z') else return false
+  rank_of(text[..at]) == @x + 1 and text[at..].parse_digits(10) == @y + 1
+}
+
 Square is Shown {
-  fn text(self) -> Text { "{picture.letters(@x)}{@y + 1}" }
+  fn text(self) -> Text {
+    claim @is_named(result)
+
+    "{picture.letters(@x)}{@y + 1}"
+  }
 }
 
 pub fn Square.offset_to(self, end: Square) -> Vector { Vector { x: end.x - @x, y: end.y - @y } }
 
 pub fn parse_square(text: Str) -> Square? {
+  claim every square: Square { (result == square) == square.is_named(text) }
+
   letter_count = try text.bytes.find_where(byte => byte is not 'a'..='z')
   var column = 0
-  for letter in text.bytes[..letter_count] {
+  for done, letter in text.bytes[..letter_count] {
+    invariant column == rank_of(text.bytes[..done])
+
+    proof rank_grows(text.bytes[..letter_count], done + 1)
     column = try (try column.checked_mul(26)).checked_add(letter - 'a' + 1)
   }
 
@@ -133,4 +154,10 @@ fn parse_row(line: Str) -> List<Bool>? {
 proof fn drawing_grows(lines: [Str], count: Int) {
   require 0 <= count <= lines.size
   claim drawn_rows(lines[..count]).is_prefix_of(drawn_rows(lines))
+}
+
+// A column that overflows partway through its name is too large.
+proof fn rank_grows(name: [u8], count: Int) {
+  require is_letters(name), 0 <= count <= name.size
+  claim 0 <= rank_of(name[..count]) <= rank_of(name)
 }

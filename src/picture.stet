@@ -3,9 +3,20 @@
 // A square's label, and its background in a terminal's palette of 256 colors.
 pub data Cell { label: Text, background: u8? = none }
 
+// Counts a as 1, z as 26 and aa as 27.
+pub spec fn rank_of(name: [u8]) -> Int {
+  last = name.last() else return 0
+  rank_of(name[..name.size - 1]) * 26 + (last - 'a' + 1)
+}
+
+pub spec fn is_letters(name: [u8]) -> Bool {
+  every letter in name { 'a' <= letter <= 'z' }
+}
+
 // Names 0, 1, 2 and so on as a spreadsheet names its columns: a to z, then aa, ab.
 pub fn letters(index: Int) -> Text {
   require index >= 0
+  claim is_letters(result) and rank_of(result) == index + 1
 
   var name = if index < 26 { "" } else { letters(index / 26 - 1) }
   name.push(u8('a' + index % 26))
