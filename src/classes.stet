@@ -1,9 +1,11 @@
 // Sorts the squares of the endless board into classes that can't reach each other.
 import big { Integer }
 import ./exact { divide, whole }
-import ./lattice { Lattice, has_difference, has_mix }
+import ./lattice { Lattice, Mix, has_difference, has_mix }
 import ./piece { Vector }
-import ./reach { can_reach, point }
+import ./reach { Point, can_reach, point }
+
+part proofs/classes
 
 // A class, named by one of its squares.
 pub data Class { x: Integer, y: Integer }
@@ -32,6 +34,51 @@ pub proof fn classes_are_exact(jumps: [Vector], one: Vector, other: Vector) {
   spec between = point(other.x - one.x, other.y - one.y)
   has_difference(lattice, from_b, from_a)
   if lattice.has(between) { first_is_unique(lattice, a, b) }
+}
+
+// Some pieces of one kind, on the endless board.
+pub spec data Team { squares: List<Point> }
+
+spec fn can_travel(jumps: [Vector], from: Point, to: Point) -> Bool {
+  can_reach(jumps, point(to.x - from.x, to.y - from.y))
+}
+
+spec fn Team.reaches(self, jumps: [Vector], target: Point) -> Bool {
+  opaque
+
+  any square in @squares { can_travel(jumps, square, target) }
+}
+
+spec fn Team.covers_board(self, jumps: [Vector]) -> Bool {
+  every target: Point { @reaches(jumps, target) }
+}
+
+spec fn Team.never_meets(self, jumps: [Vector]) -> Bool {
+  every i, one in @squares {
+    every j, other in @squares { i == j or not can_travel(jumps, one, other) }
+  }
+}
+
+// The count is the size of a team that has one piece in each class. If there's no count, no team is
+// large enough.
+pub proof fn class_count_is_exact(jumps: [Vector]) {
+  claim match Lattice.of(jumps).class_count() {
+    some(count) => any team: Team {
+      team.squares.size == count.value() and team.covers_board(jumps) and team.never_meets(jumps)
+    }
+    none => every team: Team { not team.covers_board(jumps) }
+  }
+
+  spec lattice = Lattice.of(jumps)
+  if lattice.period.value() > 0 and lattice.rise.value() > 0 {
+    spec team = block(lattice.period.value(), lattice.rise.value())
+    block_covers_board(jumps, lattice, team)
+    block_never_meets(jumps, lattice, team)
+  } else {
+    prove every team: Team { not team.covers_board(jumps) } by {
+      line_leaves_gaps(jumps, lattice, team)
+    }
+  }
 }
 
 spec fn Class.is_first_in(self, lattice: Lattice) -> Bool {

@@ -1,0 +1,81 @@
+part of classes
+
+// A piece on each square of a rectangle, by rows from 0,0.
+spec fn block(width: Int, height: Int) -> Team {
+  require width > 0, height > 0
+
+  Team { squares: range_list(0, width * height).map(at => point(at % width, at / width)) }
+}
+
+spec fn Team.is_block_of(self, lattice: Lattice) -> Bool {
+  (period, rise) = (lattice.period.value(), lattice.rise.value())
+  period > 0
+    and rise > 0
+    and @squares.size == period * rise
+    and every at, square in @squares { square == point(at % period, at / period) }
+}
+
+proof fn block_covers_board(jumps: [Vector], lattice: Lattice, team: Team) {
+  require lattice.describes(jumps), team.is_block_of(lattice)
+  claim team.covers_board(jumps)
+
+  spec (period, shift, rise) = (lattice.period.value(), lattice.shift.value(), lattice.rise.value())
+  prove every target: Point { team.reaches(jumps, target) } by {
+    spec rising = target.y.floor_div(rise)
+    spec level = (target.x - rising * shift).floor_div(period)
+    spec home = point(target.x - rising * shift - level * period, target.y - rising * rise)
+    prove 0 <= home.x < period and 0 <= home.y < rise
+    spec at = home.y * period + home.x
+    prove 0 <= at < period * rise
+    prove team.squares[at] == home
+    has_mix(lattice, level, rising)
+    prove can_travel(jumps, team.squares[at], target)
+  }
+}
+
+proof fn block_never_meets(jumps: [Vector], lattice: Lattice, team: Team) {
+  require lattice.describes(jumps), team.is_block_of(lattice)
+  claim team.never_meets(jumps)
+
+  spec (period, rise) = (lattice.period.value(), lattice.rise.value())
+  prove every i, one in team.squares {
+    every j, other in team.squares { i == j or not can_travel(jumps, one, other) }
+  } by {
+    prove 0 <= one.y < rise and 0 <= other.y < rise
+    has_nothing_short(lattice, point(other.x - one.x, other.y - one.y))
+  }
+}
+
+proof fn has_nothing_short(lattice: Lattice, offset: Point) {
+  require -lattice.period.value() < offset.x < lattice.period.value()
+  require -lattice.rise.value() < offset.y < lattice.rise.value()
+  claim if lattice.has(offset) { offset == point(0, 0) }
+}
+
+// Returns a number that's above `a * x + b * y` for each of the squares.
+spec fn ceiling(squares: [Point], a: Int, b: Int) -> Int {
+  claim result > 0 and every square in squares { a * square.x + b * square.y < result }
+
+  last = squares.last() else return 1
+  max(ceiling(squares[..squares.size - 1], a, b), a * last.x + b * last.y + 1)
+}
+
+// Each piece keeps to a line, and the lines are parallel, so there's a square beyond them all.
+proof fn line_leaves_gaps(jumps: [Vector], lattice: Lattice, team: Team) {
+  require lattice.describes(jumps), lattice.period.value() == 0 or lattice.rise.value() == 0
+  claim not team.covers_board(jumps)
+
+  spec (shift, rise) = (lattice.shift.value(), lattice.rise.value())
+  spec (a, b) = if rise == 0 { (0, 1) } else { (rise, -shift) }
+  spec far = ceiling(team.squares, a, b)
+  spec beyond = if rise == 0 { point(0, far) } else { point(far, 0) }
+  prove a * beyond.x + b * beyond.y >= far
+  prove every square in team.squares { not can_travel(jumps, square, beyond) } by {
+    spec offset = point(beyond.x - square.x, beyond.y - square.y)
+    prove a * offset.x + b * offset.y > 0
+    prove every mix: Mix { lattice.square_at(mix.level, mix.rising) != offset }
+    prove not lattice.has(offset)
+  }
+
+  prove not team.reaches(jumps, beyond)
+}
