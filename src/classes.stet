@@ -1,5 +1,6 @@
 // Sorts the squares of the endless board into classes that can't reach each other.
 import big { Integer }
+import ./board { Dimensions, Square }
 import ./exact { divide, whole }
 import ./lattice { Lattice, Mix, has_difference, has_mix }
 import ./piece { Vector }
@@ -34,6 +35,70 @@ pub proof fn classes_are_exact(jumps: [Vector], one: Vector, other: Vector) {
   spec between = point(other.x - one.x, other.y - one.y)
   has_difference(lattice, from_b, from_a)
   if lattice.has(between) { first_is_unique(lattice, a, b) }
+}
+
+// The number of each square's class, by rows from 0,0, and how many numbers that takes.
+pub data Coloring { rows: List<List<Size>>, shown: Size }
+
+// Numbers the classes in a rectangle from 0, in the order that they appear.
+pub fn coloring(lattice: Lattice, size: Dimensions) -> Coloring {
+  claim result.rows.size == size.height and every row in result.rows { row.size == size.width }
+
+  // Two squares have the same number exactly when they're in the same class.
+  claim every y, row in result.rows {
+    every x, number in row {
+      every other_y, other_row in result.rows {
+        every other_x, other in other_row {
+          (number == other) == lattice.has(point(other_x - x, other_y - y))
+        }
+      }
+    }
+  }
+
+  // The numbers that appear are just those below `shown`.
+  claim every number: Size {
+    (number < result.shown) == any row in result.rows { row.has(number) }
+  }
+
+  var numbers = Map<Class, Size>(), rows = List<List<Size>>()
+  for y in 0..size.height {
+    invariant rows.size == y and every row in rows { row.size == size.width }
+    invariant is_numbering(numbers)
+    invariant every earlier, row in rows { is_numbered(numbers.keys(), lattice, earlier, row) }
+    invariant every number: Size {
+      (number < numbers.size) == any row in rows { row.has(number) }
+    }
+
+    var row = List<Size>()
+    row.reserve(size.width)
+    for x in 0..size.width {
+      invariant row.size == x
+        and is_numbering(numbers)
+        and is_numbered(numbers.keys(), lattice, y, row)
+      invariant every earlier, done in rows { is_numbered(numbers.keys(), lattice, earlier, done) }
+      invariant every number: Size {
+        (number < numbers.size) == (row.has(number) or any done in rows { done.has(number) })
+      }
+
+      row.push(number_of(edit numbers, class_of(lattice, Vector { x, y })))
+    }
+
+    rows.push(row)
+  }
+
+  proof numbers_are_exact(numbers.keys(), lattice, rows)
+  Coloring { rows, shown: numbers.size }
+}
+
+// Gives the class the next number, unless it has one.
+fn number_of(edit numbers: Map<Class, Size>, class: Class) -> Size {
+  proved require is_numbering(numbers)
+  claim is_numbering(numbers) and numbers.keys().get(result) == class
+  claim (old numbers).keys().is_prefix_of(numbers.keys())
+  claim numbers.size == max(old numbers.size, result + 1) and result <= old numbers.size
+
+  unused = numbers.size
+  numbers.get_or_insert(class, unused)
 }
 
 // Some pieces of one kind, on the endless board.

@@ -1,7 +1,7 @@
 // Words the answer to each command.
 import big { Integer }
 import ./board { Board, Dimensions, Square }
-import ./classes { Class }
+import ./classes { Coloring }
 import ./exact { whole }
 import ./joining
 import ./lattice { Lattice }
@@ -97,30 +97,34 @@ fn term_text(factor: Integer, name: Str) -> Text {
 // class.
 pub fn colors(jumps: [Vector], size: Dimensions, is_painted: Bool) -> Answer {
   lattice = Lattice.of(jumps)
-  var numbers = Map<Class, Size>()
-  grid = List.filled_by(size.height, y => List.filled_by(size.width, x => {
-    unused = numbers.size
-    numbers.get_or_insert(classes.class_of(lattice, Vector { x, y }), unused)
-  }))
-
+  Coloring { rows, shown } = classes.coloring(lattice, size)
   drawing = picture.draw(
     List.filled_by(size.width, x => "{x}"),
     List.filled_by(size.height, y => "{y}"),
-    picture.letters(numbers.size - 1).size,
+    class_label(shown - 1).size,
     (x, y) => Cell {
-      label: picture.letters(grid[y][x]).upper_ascii(),
-      background: if is_painted { backgrounds[grid[y][x] % backgrounds.size] } else { none },
+      label: class_label(rows[y][x]),
+      background: if is_painted { backgrounds[rows[y][x] % backgrounds.size] } else { none },
     },
   )
 
   text = """
     {drawing}
     The piece can travel between squares that have the same letter, and no others.
-    Classes: {class_count_text(lattice)} ({numbers.size} shown)
+    Classes: {class_count_text(lattice)} ({shown} shown)
 
     """
 
   Answer { text }
+}
+
+fn class_label(number: Size) -> Text { picture.letters(number).upper_ascii() }
+
+// Unlike the paints, the letters never repeat.
+pub proof fn labels_differ(one: Size, other: Size) {
+  claim (class_label(one) == class_label(other)) == (one == other)
+
+  prove if class_label(one) == class_label(other) { picture.letters(one) == picture.letters(other) }
 }
 
 // Gives a shortest route on the board, or says what stands in the way.

@@ -1,5 +1,54 @@
 part of classes
 
+// Each class's number is its place in the Map.
+spec fn is_numbering(numbers: Map<Class, Size>) -> Bool {
+  every at, entry in numbers.entry_list() { entry.value == at }
+}
+
+spec fn Class.has(self, lattice: Lattice, x: Int, y: Int) -> Bool {
+  opaque
+
+  @is_first_in(lattice) and lattice.has(point(x - @x.value(), y - @y.value()))
+}
+
+// Each number of row y is the place of its square's class.
+spec fn is_numbered(classes: [Class], lattice: Lattice, y: Int, row: [Size]) -> Bool {
+  every x, number in row { number < classes.size and classes[number].has(lattice, x, y) }
+}
+
+proof fn same_class(lattice: Lattice, a: Class, one: Point, b: Class, other: Point) {
+  require a.has(lattice, one.x, one.y), b.has(lattice, other.x, other.y)
+  claim (a == b) == lattice.has(point(other.x - one.x, other.y - one.y))
+
+  spec from_a = point(one.x - a.x.value(), one.y - a.y.value())
+  spec from_b = point(other.x - b.x.value(), other.y - b.y.value())
+  spec between = point(other.x - one.x, other.y - one.y)
+  has_difference(lattice, from_b, from_a)
+  if lattice.has(between) {
+    has_difference(lattice, between, point(from_b.x - from_a.x, from_b.y - from_a.y))
+    first_is_unique(lattice, a, b)
+  }
+}
+
+proof fn numbers_are_exact(classes: [Class], lattice: Lattice, rows: [List<Size>]) {
+  require every i, a in classes {
+    every j, b in classes { i == j or a != b }
+  }
+
+  require every y, row in rows { is_numbered(classes, lattice, y, row) }
+  claim every y, row in rows {
+    every x, number in row {
+      every other_y, other_row in rows {
+        every other_x, other in other_row {
+          (number == other) == lattice.has(point(other_x - x, other_y - y))
+        }
+      }
+    }
+  } by {
+    same_class(lattice, classes[number], point(x, y), classes[other], point(other_x, other_y))
+  }
+}
+
 // A piece on each square of a rectangle, by rows from 0,0.
 spec fn block(width: Int, height: Int) -> Team {
   require width > 0, height > 0
