@@ -9,7 +9,7 @@ import ./picture { Cell }
 import ./piece { Vector }
 import ./routes
 import ./rules { Rule }
-import ./survey { Status }
+import ./survey { Status, Totals }
 
 // Pale backgrounds that black text shows on. They repeat, so only a class's letters identify it.
 const backgrounds: [u8] = [222, 117, 150, 217, 183, 253, 215, 123, 187, 147, 211, 115]
@@ -140,28 +140,20 @@ pub fn route(jumps: [Vector], board: Board, start: Square, end: Square) -> Answe
     return Answer { text, is_negative: true }
   }
 
-  listed = squares.map(square => "{square}").join(" ")
-  Answer { text: "{(squares.size - 1).with_noun("jump")}: {listed}\n" }
+  Answer { text: "{(squares.size - 1).with_noun("jump")}:{squares_text(squares)}\n" }
+}
+
+// Writes each square after a space.
+fn squares_text(squares: [Square]) -> Text {
+  var text = ""
+  for square in squares { text.add(" {square}") }
+  text
 }
 
 // Draws the fewest jumps to each square of the board, and lists the squares that are cut off.
 pub fn map(jumps: [Vector], board: Board, start: Square) -> Answer {
   rows = survey.of(jumps, board, start)
-  var reached = 0, farthest = 0, other_classes = 0, cut_off = List<Text>()
-  for y, row in rows {
-    for x, status in row {
-      match status {
-        :reached(distance) => {
-          reached += 1
-          farthest = max(farthest, distance)
-        }
-        :cut_off => cut_off.push("{Square { x, y }}")
-        :other_class => other_classes += 1
-        :hole => {}
-      }
-    }
-  }
-
+  Totals { reached, farthest, other_classes, cut_off } = survey.totals(rows)
   drawing = picture.draw(
     List.filled_by(board.size.width, x => picture.letters(x)),
     List.filled_by(board.size.height, y => "{y + 1}"),
@@ -169,7 +161,7 @@ pub fn map(jumps: [Vector], board: Board, start: Square) -> Answer {
     (x, y) => Cell { label: status_mark(rows[y][x]) },
   )
 
-  listed = if cut_off.is_empty() { "" } else { ": {cut_off.join(" ")}" }
+  listed = if cut_off.is_empty() { "" } else { ":{squares_text(cut_off)}" }
   text = """
     {drawing}
     Reached from {start}: {reached.with_noun("square")}, in at most {farthest.with_noun("jump")}

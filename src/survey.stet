@@ -56,6 +56,61 @@ fn status_of(
   if rules.obstacle(lattice, start.offset_to(square)) is none { :cut_off } else { :other_class }
 }
 
+// What a map says below its picture. `cut_off` is in order, by rows from the bottom.
+pub data Totals { reached: Size, farthest: Size, other_classes: Size, cut_off: List<Square> }
+
+spec fn count_in(rows: [List<Status>], is_counted: fn(Status) -> Bool) -> Int {
+  rows.sum(row => row.count(is_counted))
+}
+
+spec fn status_at(rows: [List<Status>], square: Square) -> Status? {
+  (try rows.get(square.y)).get(square.x)
+}
+
+pub fn totals(rows: [List<Status>]) -> Totals {
+  claim result.reached == count_in(rows, status => status is :reached(_))
+  claim result.other_classes == count_in(rows, status => status is :other_class)
+  claim result.cut_off.size == count_in(rows, status => status is :cut_off)
+  claim every square: Square {
+    result.cut_off.has(square) == (status_at(rows, square) == :cut_off)
+  }
+
+  claim every row in rows {
+    every status in row {
+      if status is :reached(distance) { distance <= result.farthest }
+    }
+  }
+
+  claim result.farthest == 0 or any row in rows { row.has(:reached(result.farthest)) }
+
+  var reached = 0, farthest = 0, other_classes = 0, cut_off = List<Square>()
+  for y, row in rows {
+    invariant every square: Square {
+      cut_off.has(square) == (square.y < y and status_at(rows, square) == :cut_off)
+    }
+
+    for x, status in row {
+      invariant every square: Square {
+        cut_off.has(square)
+          == ((square.y < y or (square.y == y and square.x < x))
+            and status_at(rows, square) == :cut_off)
+      }
+
+      match status {
+        :reached(distance) => {
+          reached += 1
+          farthest = max(farthest, distance)
+        }
+        :cut_off => cut_off.push(Square { x, y })
+        :other_class => other_classes += 1
+        :hole => {}
+      }
+    }
+  }
+
+  Totals { reached, farthest, other_classes, cut_off }
+}
+
 // If there's a divisibility reason, no board has a route, so `route` needn't search.
 pub proof fn obstacle_leaves_no_route(jumps: [Vector], board: Board, start: Square, end: Square) {
   claim if rules.obstacle(Lattice.of(jumps), start.offset_to(end)) is not none {
