@@ -7,7 +7,8 @@ import ./joining
 import ./lattice { Lattice }
 import ./picture { Cell }
 import ./piece { Vector }
-import ./routes
+import ./reach { can_reach, point }
+import ./routes { is_fewest, is_route }
 import ./rules { Rule }
 import ./survey { Status, Totals }
 
@@ -63,12 +64,26 @@ fn reach_text(lattice: Lattice) -> Text {
 
 // Says whether the piece can get from 0,0 to the target on the endless board.
 pub fn reach(jumps: [Vector], target: Vector) -> Answer {
+  claim result.is_negative == not can_reach(jumps, point(target.x, target.y))
+  claim if result.is_negative { ends_with_reason(result.text, jumps, target) }
+
+  proof rules.reasons_are_true(jumps, target)
   lattice = Lattice.of(jumps)
   rule = rules.obstacle(lattice, target) else return Answer {
     text: "{target} can be reached. The piece reaches {reach_text(lattice)}.\n",
   }
 
   Answer { text: "{target} can never be reached.\n{reason_text(rule, target)}", is_negative: true }
+}
+
+// The text ends by wording a rule that every jump keeps, and the offset breaks.
+spec fn ends_with_reason(text: Str, jumps: [Vector], offset: Vector) -> Bool {
+  any rule: Rule {
+    (every jump in jumps { rule.holds_at(point(jump.x, jump.y)) })
+      and not rule.holds_at(point(offset.x, offset.y))
+      and reason_text(rule, offset) returns _
+      and text.ends_with(reason_text(rule, offset))
+  }
 }
 
 fn reason_text(rule: Rule, offset: Vector) -> Text {
@@ -129,18 +144,43 @@ pub proof fn labels_differ(one: Size, other: Size) {
 
 // Gives a shortest route on the board, or says what stands in the way.
 pub fn route(jumps: [Vector], board: Board, start: Square, end: Square) -> Answer {
+  require board.has(start), board.has(end)
+  claim result.is_negative == is_fewest(jumps, board, start, end, none)
+  claim if not result.is_negative {
+    any squares: List<Square> {
+      is_route(jumps, board, start, end, squares)
+        and is_fewest(jumps, board, start, end, squares.size - 1)
+        and result.text == route_text(squares)
+    }
+  }
+
+  claim if result.is_negative {
+    if can_reach(jumps, point(end.x - start.x, end.y - start.y)) {
+      result.text == cut_off_text(start, end)
+    } else {
+      ends_with_reason(result.text, jumps, start.offset_to(end))
+    }
+  }
+
   offset = start.offset_to(end)
+  proof rules.reasons_are_true(jumps, offset)
+  proof survey.obstacle_leaves_no_route(jumps, board, start, end)
   if rules.obstacle(Lattice.of(jumps), offset) is some(rule) {
     text = "{end} can never be reached from {start}, on any board.\n{reason_text(rule, offset)}"
     return Answer { text, is_negative: true }
   }
 
-  squares = routes.shortest(jumps, board, start, end) else {
-    text = "{end} is cut off from {start} by the edges. The endless board has a route.\n"
-    return Answer { text, is_negative: true }
-  }
+  squares = routes.shortest(jumps, board, start, end)
+    else return Answer { text: cut_off_text(start, end), is_negative: true }
+  Answer { text: route_text(squares) }
+}
 
-  Answer { text: "{(squares.size - 1).with_noun("jump")}:{squares_text(squares)}\n" }
+fn cut_off_text(start: Square, end: Square) -> Text {
+  "{end} is cut off from {start} by the edges. The endless board has a route.\n"
+}
+
+fn route_text(squares: [Square]) -> Text {
+  "{(squares.size - 1).with_noun("jump")}:{squares_text(squares)}\n"
 }
 
 // Writes each square after a space.
