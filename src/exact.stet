@@ -43,6 +43,17 @@ pub data Bezout {
   b_weight: Integer,
 }
 
+pub spec fn magnitude(n: Int) -> Int {
+  if n < 0 { -n } else { n }
+}
+
+// Neither weight is over half of the other number's part, unless one of them is 0.
+pub spec fn Bezout.has_small_weights(self) -> Bool {
+  (a_weight, b_weight) = (magnitude(@a_weight.value()), magnitude(@b_weight.value()))
+  a_weight + b_weight == 1
+    or (2 * a_weight <= magnitude(@b_part.value()) and 2 * b_weight <= magnitude(@a_part.value()))
+}
+
 // Euclid's extended algorithm. Division toward 0 gives the smallest weights whatever the signs are.
 pub fn bezout(a: Integer, b: Integer) -> Bezout {
   claim result.gcd.value() >= 0
@@ -52,6 +63,7 @@ pub fn bezout(a: Integer, b: Integer) -> Bezout {
       + result.b_weight.value() * result.b_part.value()
     == 1
   claim if b.value() == 0 { result.b_weight.value() == 0 and result.b_part.value() == 0 }
+  claim result.has_small_weights()
 
   division = a.div_rem_truncated(b) else {
     sign = whole(if a.negative { -1 } else { 1 })
@@ -65,12 +77,42 @@ pub fn bezout(a: Integer, b: Integer) -> Bezout {
   }
 
   inner = bezout(b, division.remainder)
+  proof weights_stay_small(a.value(), b.value(), division, inner)
   Bezout {
     gcd: inner.gcd,
     a_part: division.quotient.mul(inner.a_part).add(inner.b_part),
     b_part: inner.a_part,
     a_weight: inner.b_weight,
     b_weight: inner.a_weight.sub(division.quotient.mul(inner.b_weight)),
+  }
+}
+
+// One step of Euclid's algorithm, in which `inner` is the identity for b and the remainder.
+proof fn weights_stay_small(a: Int, b: Int, division: Division, inner: Bezout) {
+  spec (quotient, remainder) = (division.quotient.value(), division.remainder.value())
+  spec (b_part, left_part) = (inner.a_part.value(), inner.b_part.value())
+  spec (u, v, common) = (inner.a_weight.value(), inner.b_weight.value(), inner.gcd.value())
+
+  require a == quotient * b + remainder, magnitude(remainder) < magnitude(b), remainder * a >= 0
+  require common >= 0, b == common * b_part, remainder == common * left_part
+  require u * b_part + v * left_part == 1, inner.has_small_weights()
+
+  claim magnitude(v) + magnitude(u - quotient * v) == 1
+    or (2 * magnitude(v) <= magnitude(b_part)
+      and 2 * magnitude(u - quotient * v) <= magnitude(quotient * b_part + left_part))
+
+  prove common > 0
+  prove magnitude(left_part) < magnitude(b_part)
+  prove if remainder > 0 { quotient * b >= 0 }
+  prove if remainder < 0 { quotient * b <= 0 }
+  prove if left_part > 0 { quotient * b_part >= 0 }
+  prove if left_part < 0 { quotient * b_part <= 0 }
+  prove magnitude(quotient * b_part + left_part)
+    == magnitude(quotient * b_part) + magnitude(left_part)
+  if v != 0 {
+    prove 2 * magnitude(v) <= magnitude(b_part)
+    prove 2 * magnitude(u) <= magnitude(left_part)
+    prove 2 * magnitude(quotient * v) <= magnitude(quotient * b_part)
   }
 }
 

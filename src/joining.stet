@@ -1,6 +1,6 @@
 // Suggests one extra jump that lets a piece reach every square of the endless board.
 import big { Integer }
-import ./exact { Multiple, bezout, is_multiple, product_is_multiple, whole }
+import ./exact { Multiple, bezout, is_multiple, magnitude, product_is_multiple, whole }
 import ./lattice { Lattice, Mix, extension_describes, has_mix }
 import ./piece { Coordinate, Vector }
 import ./reach { Leg, Point, can_reach, point }
@@ -14,9 +14,18 @@ pub spec fn reaches_everything(jumps: [Vector]) -> Bool {
   every target: Point { can_reach(jumps, target) }
 }
 
+spec fn squared_length(jump: Vector) -> Int { jump.x * jump.x + jump.y * jump.y }
+
+spec fn none_joins_below(jumps: [Vector], length_squared: Int) -> Bool {
+  every extra: Vector {
+    if squared_length(extra) < length_squared { not reaches_everything(jumps + [extra]) }
+  }
+}
+
 pub fn suggest(jumps: [Vector]) -> Suggestion {
   claim (result is :not_needed) == reaches_everything(jumps)
   claim if result is :add(extra) { reaches_everything(jumps + [extra]) }
+  claim if result is :add(extra) { none_joins_below(jumps, squared_length(extra)) }
   claim if result is :impossible(_) {
     every extra: Vector { not reaches_everything(jumps + [extra]) }
   }
@@ -53,6 +62,7 @@ pub fn suggest(jumps: [Vector]) -> Suggestion {
   proof {
     prove slope.gcd.value() == 1
     unit_area_joins(jumps, lattice, extra)
+    small_weights_are_shortest(jumps, lattice, extra)
   }
 
   :add(extra)
@@ -68,26 +78,54 @@ fn is_whole_board(lattice: Lattice) -> Bool {
 // Tries jumps from the shortest up. A jump only fails by lying on one line modulo a prime factor of
 // the class count, and that count has few of those, so a short one works.
 fn search(lattice: Lattice, jumps: ProofOnly<List<Vector>>) -> Vector {
-  proved require lattice.describes(jumps)
-  claim reaches_everything(jumps + [result])
+  proved require lattice.describes(jumps), not reaches_everything(jumps)
+  claim reaches_everything(jumps + [result]) and none_joins_below(jumps, squared_length(result))
 
+  proof standing_still_adds_nothing(jumps)
   var length_squared = 1
   loop {
-    for extra in vectors_of_length(length_squared) {
+    invariant length_squared >= 1 and none_joins_below(jumps, length_squared)
+
+    vectors = vectors_of_length(length_squared)
+    for tried, extra in vectors {
+      invariant every earlier in vectors[..tried] { not reaches_everything(jumps + [earlier]) }
+
       extended = lattice.with_jump(extra)
       proof extension_describes(lattice, jumps, extra, extended)
       if is_whole_board(extended) { return extra }
     }
 
+    proof reverses_join_too(jumps)
     length_squared += 1
   }
 }
 
 // Returns every vector of this length, or its reverse.
 fn vectors_of_length(length_squared: Int) -> List<Vector> {
+  claim every vector in result { squared_length(vector) == length_squared }
+  claim every vector: Vector {
+    if squared_length(vector) == length_squared {
+      result.has(vector) or result.has(vector.reversed())
+    }
+  }
+
   var vectors = List<Vector>()
   for x in reverse 0..length_squared.isqrt() + 1 {
+    invariant every vector in vectors { squared_length(vector) == length_squared }
+    invariant every vector: Vector {
+      if squared_length(vector) == length_squared and vector.x >= x { vectors.has(vector) }
+    }
+
     y = (length_squared - x * x).isqrt()
+    prove every vector: Vector {
+      if squared_length(vector) == length_squared and vector.x == x {
+        x * x + y * y == length_squared
+          and (vector == Vector { x, y } or vector == Vector { x, y: -y })
+      }
+    } by {
+      only_root(vector.y, y)
+    }
+
     if x * x + y * y == length_squared { vectors.extend([Vector { x, y }, Vector { x, y: -y }]) }
   }
 

@@ -95,3 +95,118 @@ proof fn unit_area_joins(jumps: [Vector], lattice: Lattice, extra: Vector) {
     prove lattice.square_at(0, along).after(extra, across) == target
   }
 }
+
+proof fn standing_still_adds_nothing(jumps: [Vector]) {
+  require not reaches_everything(jumps)
+  claim none_joins_below(jumps, 1)
+
+  spec still = Vector { x: 0, y: 0 }
+  prove every target: Point {
+    if can_reach(jumps + [still], target) { can_reach(jumps, target) }
+  } by {
+    reach.reach_splits(jumps, still, target)
+  }
+
+  prove every extra: Vector {
+    if squared_length(extra) < 1 { extra == still }
+  }
+}
+
+proof fn reverses_join_too(jumps: [Vector]) {
+  claim every extra: Vector {
+    if reaches_everything(jumps + [extra]) { reaches_everything(jumps + [extra.reversed()]) }
+  } by {
+    prove every target: Point { can_reach(jumps + [extra.reversed()], target) } by {
+      reach.reach_splits(jumps, extra, target)
+      prove every leg: Leg {
+        if can_reach(jumps, leg.from) and leg.from.after(extra, leg.count) == target {
+          can_reach(jumps + [extra.reversed()], target)
+        }
+      } by {
+        reach.reach_extends(jumps, extra.reversed(), leg.from, -leg.count)
+      }
+    }
+  }
+}
+
+// If a piece keeps to a line, a jump that joins the classes lands on the very next one.
+proof fn joining_has_unit_area(jumps: [Vector], lattice: Lattice, extra: Vector) {
+  spec (shift, rise) = (lattice.shift.value(), lattice.rise.value())
+  spec area = shift * extra.y - rise * extra.x
+
+  require lattice.describes(jumps), lattice.period.value() == 0, reaches_everything(jumps + [extra])
+
+  claim magnitude(area) == 1
+
+  reach.reach_splits(jumps, extra, point(1, 0))
+  reach.reach_splits(jumps, extra, point(0, 1))
+  prove every right: Leg {
+    every up: Leg {
+      every m: Mix {
+        every n: Mix {
+          if lattice.square_at(m.level, m.rising).after(extra, right.count) == point(1, 0)
+              and lattice.square_at(n.level, n.rising).after(extra, up.count) == point(0, 1) {
+            magnitude(area) == 1
+          }
+        }
+      }
+    }
+  } by {
+    spec a =
+      point(m.rising * shift + right.count * extra.x, m.rising * rise + right.count * extra.y)
+    spec b = point(n.rising * shift + up.count * extra.x, n.rising * rise + up.count * extra.y)
+    prove a == point(1, 0) and b == point(0, 1)
+    prove a.x * b.y - a.y * b.x == 1
+    prove area * (m.rising * up.count - n.rising * right.count) == a.x * b.y - a.y * b.x
+    factor_of_one(area, m.rising * up.count - n.rising * right.count)
+  }
+}
+
+// The jumps to the next line differ by multiples of the piece's own, and this one is the closest to
+// being at right angles to it.
+proof fn small_weights_are_shortest(jumps: [Vector], lattice: Lattice, extra: Vector) {
+  spec (shift, rise) = (lattice.shift.value(), lattice.rise.value())
+  spec (x, y) = (magnitude(extra.x), magnitude(extra.y))
+
+  require lattice.describes(jumps), lattice.period.value() == 0
+  require shift * extra.y - rise * extra.x == 1
+  require x + y == 1 or (2 * x <= magnitude(shift) and 2 * y <= rise)
+
+  claim none_joins_below(jumps, squared_length(extra))
+
+  prove every other: Vector {
+    if reaches_everything(jumps + [other]) { squared_length(extra) <= squared_length(other) }
+  } by {
+    joining_has_unit_area(jumps, lattice, other)
+    if x + y == 1 {
+      prove squared_length(extra) == 1
+      prove other.x != 0 or other.y != 0
+    } else {
+      spec next = if shift * other.y - rise * other.x == 1 { other } else { other.reversed() }
+      spec along = next.x * extra.y - next.y * extra.x
+      prove shift * next.y - rise * next.x == 1
+      prove next.x == extra.x + along * shift and next.y == extra.y + along * rise
+      no_step_is_closer(extra.x, shift, along)
+      no_step_is_closer(extra.y, rise, along)
+      prove squared_length(next) == squared_length(other)
+    }
+  }
+}
+
+proof fn no_step_is_closer(start: Int, step: Int, count: Int) {
+  require 2 * magnitude(start) <= magnitude(step)
+  claim start * start <= (start + count * step) * (start + count * step)
+
+  prove count == 0 or magnitude(count * step) >= magnitude(step)
+  prove magnitude(start) <= magnitude(start + count * step)
+}
+
+proof fn factor_of_one(a: Int, b: Int) {
+  require a * b == 1
+  claim magnitude(a) == 1
+}
+
+proof fn only_root(n: Int, root: Int) {
+  require root >= 0, root * root <= n * n < (root + 1) * (root + 1)
+  claim magnitude(n) == root
+}
