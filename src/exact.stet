@@ -56,6 +56,7 @@ pub spec fn Bezout.has_small_weights(self) -> Bool {
 
 // Euclid's extended algorithm. Division toward 0 gives the smallest weights whatever the signs are.
 pub fn bezout(a: Integer, b: Integer) -> Bezout {
+  decreases magnitude(b.value())
   claim result.gcd.value() >= 0
   claim a.value() == result.gcd.value() * result.a_part.value()
   claim b.value() == result.gcd.value() * result.b_part.value()

@@ -1,6 +1,7 @@
 // Suggests one extra jump that lets a piece reach every square of the endless board.
 import big { Integer }
-import ./exact { Multiple, bezout, is_multiple, magnitude, product_is_multiple, whole }
+import ./coprime { are_coprime, max_steps }
+import ./exact { Bezout, Multiple, bezout, is_multiple, magnitude, product_is_multiple, whole }
 import ./lattice { Lattice, Mix, extension_describes, has_mix }
 import ./piece { Coordinate, Vector }
 import ./reach { Leg, Point, can_reach, point }
@@ -23,6 +24,8 @@ spec fn none_joins_below(jumps: [Vector], length_squared: Int) -> Bool {
 }
 
 pub fn suggest(jumps: [Vector]) -> Suggestion {
+  claim terminates
+  claim never panics except ["deep recursion"]
   claim (result is :not_needed) == reaches_everything(jumps)
   claim if result is :add(extra) { reaches_everything(jumps + [extra]) }
   claim if result is :add(extra) { none_joins_below(jumps, squared_length(extra)) }
@@ -54,13 +57,16 @@ pub fn suggest(jumps: [Vector]) -> Suggestion {
     return :impossible(common.gcd)
   }
 
-  if not lattice.period.is_zero() { return :add(search(lattice, proof_only(jumps))) }
+  if not lattice.period.is_zero() {
+    proof short_jump_joins(jumps, lattice, slope, common)
+    return :add(search(lattice, proof_only(jumps)))
+  }
 
   // The piece keeps to a line, and the jump has to land on the very next one. That jump can be too
   // long to search for, but Bezout's weights give it.
+  prove slope.gcd.value() == 1
   extra = Vector { x: coordinate(slope.b_weight.neg()), y: coordinate(slope.a_weight) }
   proof {
-    prove slope.gcd.value() == 1
     unit_area_joins(jumps, lattice, extra)
     small_weights_are_shortest(jumps, lattice, extra)
   }
@@ -75,16 +81,23 @@ fn is_whole_board(lattice: Lattice) -> Bool {
   lattice.period.compare(whole(1)) == 0 and lattice.rise.compare(whole(1)) == 0
 }
 
+// The search is proved to stop before this squared length, so its count can't overflow.
+const search_limit = max_steps * max_steps + 2
+
 // Tries jumps from the shortest up. A jump only fails by lying on one line modulo a prime factor of
 // the class count, and that count has few of those, so a short one works.
 fn search(lattice: Lattice, jumps: ProofOnly<List<Vector>>) -> Vector {
   proved require lattice.describes(jumps), not reaches_everything(jumps)
+  proved require not none_joins_below(jumps, search_limit)
+  claim terminates
+  claim squared_length(result) < search_limit
   claim reaches_everything(jumps + [result]) and none_joins_below(jumps, squared_length(result))
 
   proof standing_still_adds_nothing(jumps)
   var length_squared = 1
   loop {
-    invariant length_squared >= 1 and none_joins_below(jumps, length_squared)
+    invariant 1 <= length_squared < search_limit and none_joins_below(jumps, length_squared)
+    decreases search_limit - length_squared
 
     vectors = vectors_of_length(length_squared)
     for tried, extra in vectors {
@@ -133,6 +146,7 @@ fn vectors_of_length(length_squared: Int) -> List<Vector> {
 }
 
 fn coordinate(weight: Integer) -> Coordinate {
+  proved require magnitude(weight.value()) < 1 << 63
   claim result == weight.value()
 
   weight.to_int() else panic("a weight is no larger than the jumps that it came from")

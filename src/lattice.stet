@@ -1,6 +1,6 @@
 // The squares that a piece can reach from 0,0 on the endless board form a lattice.
 import big { Integer }
-import ./exact { Bezout, bezout, divide, whole }
+import ./exact { Bezout, bezout, divide, magnitude, whole }
 import ./piece { Vector }
 import ./reach { Leg, Point, can_reach, point }
 
@@ -17,6 +17,13 @@ pub type Lattice {
   claim @period.value() >= 0 and @rise.value() >= 0
   claim if @period.value() > 0 { 0 <= @shift.value() < @period.value() }
   claim if @rise.value() == 0 { @shift.value() == 0 }
+
+  // However many jumps there are, the basis is no larger than two of them could make it.
+  claim is_bounded(@period.value(), @shift.value(), @rise.value())
+
+spec fn is_bounded(period: Int, shift: Int, rise: Int) -> Bool {
+  period <= 1 << 127 and rise < 1 << 63 and (period > 0 or magnitude(shift) < 1 << 63)
+}
 
 // How often each of the two basis vectors is used.
 pub spec data Mix { level: Int, rising: Int }
@@ -74,6 +81,7 @@ pub fn Lattice.with_jump(self, jump: Vector) -> Lattice {
   columns = bezout(@period, level_x)
   wrapped = divide(rising_x, columns.gcd)
   spec (row_trade, column_trade, wraps) = (values(rows), values(columns), wrapped.quotient.value())
+  proof trade_is_bounded(self, jump, row_trade, column_trade, rows.gcd.value(), columns.gcd.value())
   extended = Lattice { period: columns.gcd, shift: wrapped.remainder, rise: rows.gcd }
   proof trade_extends(self, jump, extended, row_trade, column_trade, wraps)
   extended

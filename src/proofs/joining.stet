@@ -210,3 +210,52 @@ proof fn only_root(n: Int, root: Int) {
   require root >= 0, root * root <= n * n < (root + 1) * (root + 1)
   claim magnitude(n) == root
 }
+
+// A jump x,1 turns the rising vector into a level one. It joins the classes if that's coprime to
+// the period.
+proof fn coprime_jump_joins(jumps: [Vector], lattice: Lattice, extra: Vector) {
+  spec (period, shift, rise) = (lattice.period.value(), lattice.shift.value(), lattice.rise.value())
+
+  require lattice.describes(jumps), extra.y == 1, are_coprime(period, shift - rise * extra.x)
+
+  claim reaches_everything(jumps + [extra])
+
+  spec (periods, levels) = coprime.weights(period, shift - rise * extra.x)
+  prove every target: Point { can_reach(jumps + [extra], target) } by {
+    spec across = target.x - target.y * extra.x
+    spec from = lattice.square_at(across * periods, across * levels)
+    spec count = target.y - across * levels * rise
+    has_mix(lattice, across * periods, across * levels)
+    reach.reach_extends(jumps, extra, from, count)
+    prove across * (periods * period + levels * (shift - rise * extra.x)) == across
+    prove from.after(extra, count) == target
+  }
+}
+
+proof fn short_jump_joins(jumps: [Vector], lattice: Lattice, slope: Bezout, common: Bezout) {
+  spec (period, shift, rise) = (lattice.period.value(), lattice.shift.value(), lattice.rise.value())
+  spec (factor, run, climb) = (slope.gcd.value(), slope.a_part.value(), slope.b_part.value())
+
+  require lattice.describes(jumps), period > 0, shift == factor * run, rise == factor * climb
+  require slope.a_weight.value() * run + slope.b_weight.value() * climb == 1
+  require common.a_weight.value() * period + common.b_weight.value() * factor == 1
+
+  claim not none_joins_below(jumps, search_limit)
+
+  coprime.by_weights(period, factor, common.a_weight.value(), common.b_weight.value())
+  coprime.by_weights(run, -climb, slope.a_weight.value(), -slope.b_weight.value())
+  coprime.one_is_near(run, -climb, period)
+  prove every x: Int {
+    if -max_steps <= x <= max_steps and are_coprime(run + x * -climb, period) {
+      not none_joins_below(jumps, search_limit)
+    }
+  } by {
+    spec level = run + x * -climb
+    spec (a, b) = coprime.weights(level, period)
+    coprime.by_weights(level, period, a, b)
+    coprime.with_product(period, factor, level)
+    prove factor * level == shift - rise * x
+    coprime_jump_joins(jumps, lattice, Vector { x, y: 1 })
+    prove squared_length(Vector { x, y: 1 }) < search_limit
+  }
+}

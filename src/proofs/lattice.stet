@@ -117,6 +117,46 @@ proof fn trade_extends(
   }
 }
 
+// A period or a rise can only shrink once it's there, and starts as an area or a coordinate.
+proof fn trade_is_bounded(
+  before: Lattice,
+  jump: Vector,
+  rows: Trade,
+  columns: Trade,
+  rise: Int,
+  period: Int,
+) {
+  spec shift = before.shift.value()
+  spec level_x = rows.p * jump.x - rows.q * shift
+  spec rising_x = rows.s * shift + rows.t * jump.x
+
+  require rise >= 0, rows.fits(before.rise.value(), jump.y, rise), jump.y != 0 or rows.q == 0
+  require period >= 0, columns.fits(before.period.value(), level_x, period)
+
+  claim is_bounded(period, rising_x, rise)
+
+  factors_are_no_larger(rise, rows.p)
+  factors_are_no_larger(rise, rows.q)
+  factors_are_no_larger(period, columns.p)
+  factors_are_no_larger(period, columns.q)
+  factors_are_no_larger(rows.s, rows.p)
+  prove rows.p != 0 or rows.q != 0
+  prove magnitude(rows.p) < 1 << 63 and magnitude(rows.q) < 1 << 63
+  if before.period.value() == 0 {
+    prove magnitude(rows.p * jump.x) <= 1 << 126 and magnitude(rows.q * shift) <= 1 << 126
+    if level_x == 0 {
+      prove rows.p * rising_x == shift and rows.q * rising_x == jump.x
+      factors_are_no_larger(rows.p, rising_x)
+      factors_are_no_larger(rows.q, rising_x)
+    }
+  }
+}
+
+proof fn factors_are_no_larger(a: Int, b: Int) {
+  claim a == 0 or magnitude(b) <= magnitude(a * b)
+  claim b == 0 or magnitude(a) <= magnitude(a * b)
+}
+
 // A lattice's basis vectors are multiples of those of any lattice that has them.
 proof fn basis_is_no_finer(inner: Lattice, outer: Lattice) {
   require every target: Point {
