@@ -2,11 +2,15 @@
 import ./picture { is_letters, rank_of }
 import ./piece { Vector }
 
+part proofs/board
+
 pub type Side = Int where 1 <= it <= Size.max_items()
-pub data Dimensions { width: Side, height: Side }
+pub data Dimensions { width: Side, height: Side } where width <= Size.max_items() / height
 
 // Reads a width and a height, as in "10x8". No list could hold more squares than this accepts.
 pub fn parse_dimensions(text: Str) -> Dimensions? {
+  claim terminates
+  claim never panics
   claim every size: Dimensions {
     (result == size)
       == (piece.spells(text, 'x', Vector { x: size.width, y: size.height })
@@ -39,6 +43,8 @@ Square is Shown {
 pub fn Square.offset_to(self, end: Square) -> Vector { Vector { x: end.x - @x, y: end.y - @y } }
 
 pub fn parse_square(text: Str) -> Square? {
+  claim terminates
+  claim never panics
   claim every square: Square { (result == square) == square.is_named(text) }
 
   letter_count = try text.bytes.find_where(byte => byte is not 'a'..='z')
@@ -98,6 +104,8 @@ spec fn is_row_of(row: [Bool], marks: [u8]) -> Bool {
 // Reads a line for each row, from the top down, with . for a square and # for a hole. Spaces and
 // blank lines are ignored.
 pub fn parse_drawing(text: Str) -> Board {
+  claim terminates
+  claim never panics
   spec drawn = drawn_rows(text.lines())
   claim succeeds == (drawn.size > 0 and is_well_drawn(drawn))
   claim if succeeds {
@@ -126,6 +134,12 @@ pub fn parse_drawing(text: Str) -> Board {
   }
 
   width = rows.first()?.size else fail BadDrawing.empty
+  proof {
+    lines_fit_text(text)
+    rows_fit_lines(lines)
+    prove width * rows.size <= text.size
+  }
+
   rows.reverse()
   Board { size: Dimensions { width, height: rows.size }, rows }
 }
@@ -148,16 +162,4 @@ fn parse_row(line: Str) -> List<Bool>? {
   }
 
   row
-}
-
-// No later line can mend a drawing that starts badly.
-proof fn drawing_grows(lines: [Str], count: Int) {
-  require 0 <= count <= lines.size
-  claim drawn_rows(lines[..count]).is_prefix_of(drawn_rows(lines))
-}
-
-// A column that overflows partway through its name is too large.
-proof fn rank_grows(name: [u8], count: Int) {
-  require is_letters(name), 0 <= count <= name.size
-  claim 0 <= rank_of(name[..count]) <= rank_of(name)
 }

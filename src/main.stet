@@ -113,6 +113,8 @@ fn should_paint(when: When) -> Bool {
 }
 
 fn run(command: Command) -> Answer {
+  claim never panics except ["deep recursion"]
+
   match command {
     :describe(words) => report.describe(read_jumps(words))
     :reach(words, options) => report.reach(read_jumps(words), read_offset(options.to))

@@ -67,6 +67,8 @@ fn parse_coordinate(text: Str) -> Coordinate? { Coordinate.of(try text.to_int())
 // Returns the jumps that the words stand for, in order. A jump is left out if it or its reverse has
 // come already.
 pub fn parse_jumps(words: [Text]) -> List<Vector> {
+  claim terminates
+  claim never panics
   claim succeeds == every word in words {
     any jump: Vector { stands_for(word, jump) }
   }

@@ -19,6 +19,9 @@ const backgrounds: [u8] = [222, 117, 150, 217, 183, 253, 215, 123, 187, 147, 211
 pub data Answer { text: Text, is_negative: Bool = false }
 
 pub fn describe(jumps: [Vector]) -> Answer {
+  claim terminates
+  claim never panics except ["deep recursion"]
+
   lattice = Lattice.of(jumps)
   listed = jumps.map(jump => "{jump}").join(" ")
   text = """
@@ -64,6 +67,8 @@ fn reach_text(lattice: Lattice) -> Text {
 
 // Says whether the piece can get from 0,0 to the target on the endless board.
 pub fn reach(jumps: [Vector], target: Vector) -> Answer {
+  claim terminates
+  claim never panics except ["deep recursion"]
   claim result.is_negative == not can_reach(jumps, point(target.x, target.y))
   claim if result.is_negative { ends_with_reason(result.text, jumps, target) }
 
@@ -111,6 +116,9 @@ fn term_text(factor: Integer, name: Str) -> Text {
 // Draws the part of the endless board that has 0,0 at its bottom left, with a letter for each
 // class.
 pub fn colors(jumps: [Vector], size: Dimensions, is_painted: Bool) -> Answer {
+  claim terminates
+  claim never panics except ["deep recursion"]
+
   lattice = Lattice.of(jumps)
   Coloring { rows, shown } = classes.coloring(lattice, size)
   drawing = picture.draw(
@@ -145,6 +153,8 @@ pub proof fn labels_differ(one: Size, other: Size) {
 // Gives a shortest route on the board, or says what stands in the way.
 pub fn route(jumps: [Vector], board: Board, start: Square, end: Square) -> Answer {
   require board.has(start), board.has(end)
+  claim terminates
+  claim never panics except ["deep recursion"]
   claim result.is_negative == is_fewest(jumps, board, start, end, none)
   claim if not result.is_negative {
     any squares: List<Square> {
@@ -192,6 +202,10 @@ fn squares_text(squares: [Square]) -> Text {
 
 // Draws the fewest jumps to each square of the board, and lists the squares that are cut off.
 pub fn map(jumps: [Vector], board: Board, start: Square) -> Answer {
+  require board.has(start)
+  claim terminates
+  claim never panics except ["deep recursion"]
+
   rows = survey.of(jumps, board, start)
   Totals { reached, farthest, other_classes, cut_off } = survey.totals(rows)
   drawing = picture.draw(

@@ -55,6 +55,7 @@ pub fn Distances.to(self, square: Square) -> Size? { try (try @rows.get(square.y
 
 fn Distances.unknown(size: Dimensions) -> Distances {
   claim every square: Square { result.to(square) is none }
+  claim result.fits(size) and result.unmarked() == size.width * size.height
 
   Distances { rows: List.filled(size.height, List<Size?>.filled(size.width, none)) }
 }
@@ -64,6 +65,12 @@ fn Distances.set(edit self, square: Square, distance: Size) {
     @to(other) == if other == square { some(distance) } else { (old self).to(other) }
   }
 
+  claim every size: Dimensions {
+    if (old self).fits(size) { @fits(size) }
+  }
+
+  claim if (old self).to(square) is none { @unmarked() == (old self).unmarked() - 1 }
+
   @rows[square.y][square.x] = distance
 }
 
@@ -72,6 +79,8 @@ pub fn distances_from(jumps: [Vector], board: Board, start: Square) -> Distances
   require board.has(start)
   claim every end: Square { is_fewest(jumps, board, start, end, result.to(end)) }
   claim result.is_finished(jumps, board, start)
+  claim terminates
+  claim never panics
 
   var distances = Distances.unknown(board.size)
   distances.set(start, 0)
@@ -82,6 +91,11 @@ pub fn distances_from(jumps: [Vector], board: Board, start: Square) -> Distances
 
     // None is too large, since every jump from behind the frontier has been tried.
     invariant distances.is_searched_to(jumps, board, frontier, distance)
+
+    // Each distance takes a square of its own, so the search ends.
+    invariant distances.fits(board.size)
+    invariant distance + distances.unmarked() + min(frontier.size, 1) <= Size.max_items()
+    decreases Size.max_items() - distance
 
     spec (before, passed) = (distances, frontier)
     frontier = advance(edit distances, jumps, board, frontier, distance)
@@ -101,6 +115,10 @@ fn advance(
   frontier: [Square],
   distance: Size,
 ) -> List<Square> {
+  proved require distances.fits(board.size), distance < Size.max_items()
+  claim never panics
+  claim distances.fits(board.size)
+  claim distances.unmarked() == (old distances).unmarked() - result.size
   claim distances.adds(old distances, result, distance + 1)
   claim are_past(jumps, board, frontier, result)
   claim every square in frontier { distances.surrounds(jumps, board, square) }
@@ -110,6 +128,8 @@ fn advance(
     around = neighbors(jumps, board, square)
     for tried, next in around {
       invariant distances.adds(old distances, found, distance + 1)
+      invariant distances.fits(board.size)
+      invariant distances.unmarked() == (old distances).unmarked() - found.size
       invariant are_past(jumps, board, frontier, found)
       invariant every earlier in frontier[..done] { distances.surrounds(jumps, board, earlier) }
       invariant every earlier in around[..tried] { distances.to(earlier) is not none }
@@ -143,6 +163,7 @@ pub fn shortest(jumps: [Vector], board: Board, start: Square, end: Square) -> Li
     invariant distances.to(square) == left and route.size == length - left + 1
     invariant is_route(jumps, board, start, square, route)
 
+    prove distances.has_neighbor_at(jumps, square, left)
     square = neighbors(jumps, board, square).first_where(next => distances.to(next) == left)
       else panic("each square was found from one that's a jump closer")
     route.push(square)

@@ -68,6 +68,8 @@ spec fn status_at(rows: [List<Status>], square: Square) -> Status? {
 }
 
 pub fn totals(rows: [List<Status>]) -> Totals {
+  proved require rows.sum(row => row.size) <= Size.max_items()
+  claim never panics
   claim result.reached == count_in(rows, status => status is :reached(_))
   claim result.other_classes == count_in(rows, status => status is :other_class)
   claim result.cut_off.size == count_in(rows, status => status is :cut_off)
@@ -85,11 +87,13 @@ pub fn totals(rows: [List<Status>]) -> Totals {
 
   var reached = 0, farthest = 0, other_classes = 0, cut_off = List<Square>()
   for y, row in rows {
+    invariant reached + other_classes <= rows[..y].sum(earlier => earlier.size)
     invariant every square: Square {
       cut_off.has(square) == (square.y < y and status_at(rows, square) == :cut_off)
     }
 
     for x, status in row {
+      invariant reached + other_classes <= rows[..y].sum(earlier => earlier.size) + x
       invariant every square: Square {
         cut_off.has(square)
           == ((square.y < y or (square.y == y and square.x < x))

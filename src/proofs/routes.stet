@@ -1,5 +1,15 @@
 part of routes
 
+spec fn Distances.fits(self, size: Dimensions) -> Bool {
+  @rows.size == size.height and every row in @rows { row.size == size.width }
+}
+
+spec fn Distances.unmarked(self) -> Int {
+  claim result >= 0
+
+  @rows.sum(row => row.count(distance => distance is none))
+}
+
 // Each marked square is on the board, and is the start or is a jump past one that's closer by 1.
 spec fn Distances.is_traceable(self, jumps: [Vector], board: Board, start: Square) -> Bool {
   @to(start) == 0 and every square: Square {
