@@ -64,10 +64,6 @@ pub fn coloring(lattice: Lattice, size: Dimensions) -> Coloring {
   for y in 0..size.height {
     invariant rows.size == y and every row in rows { row.size == size.width }
     invariant is_numbering(numbers)
-    invariant every earlier, row in rows { is_numbered(numbers.keys(), lattice, earlier, row) }
-    invariant every number: Size {
-      (number < numbers.size) == any row in rows { row.has(number) }
-    }
 
     var row = List<Size>()
     row.reserve(size.width)

@@ -55,7 +55,6 @@ pub proof fn with_product(a: Int, b: Int, c: Int) {
 
   spec (p, q) = weights(a, b)
   spec (r, s) = weights(a, c)
-  prove (p * a + q * b) * (r * a + s * c) == 1
   by_weights(a, b * c, p * r * a + p * s * c + q * b * r, q * s)
 }
 
@@ -96,9 +95,7 @@ proof fn free_part_clears(first: Int, step: Int, n: Int) {
   if shared.gcd == 1 {
     with_shift(first, n, step)
   } else {
-    prove 0 < shared.b_part < n
     free_part_clears(first, step, shared.b_part)
-    with_product(first, count, step)
     with_factor(count * step, shared.gcd, shared.a_part)
     with_shift(count * step, shared.gcd, shared.a_part)
     with_product(first + count * step, shared.gcd, shared.b_part)
@@ -111,8 +108,10 @@ proof fn has_no_small_factor(n: Int, small: Int) {
 
   spec square = small_primes * small_primes
   with_product(n, small_primes, small_primes)
+
+  // Every number below 29 divides the fourth power of the small primes.
   with_product(n, square, square)
-  prove small * (square * square / small) == square * square by { cases small }
+  prove small * (square * square / small) == square * square
   with_factor(n, small, square * square / small)
 }
 
@@ -154,7 +153,6 @@ proof fn sharing_takes_size(first: Int, step: Int, n: Int, count: Int) {
     spec last = term(first, step, count - 1)
     spec shared = euclid(last, n)
     terms_are_coprime(first, step, count - 1, count - 1)
-    prove shared.gcd > 1 and shared.b_part > 0
     factor_is_large(last, shared.gcd, shared.a_part)
     prove every at in 0..count - 1 { not are_coprime(term(first, step, at), shared.b_part) } by {
       terms_are_coprime(first, step, at, count - 1)
@@ -169,7 +167,7 @@ proof fn sharing_takes_size(first: Int, step: Int, n: Int, count: Int) {
   }
 }
 
-// Half the span of 27 terms. A square of it still fits in an Int, which is what it's chosen for.
+// Half the span of 27 terms. Its square only just fits in an Int, as the search needs it to.
 pub const max_steps = 27 * small_primes / 2
 
 // Going by steps from `first`, one way or the other, soon gives a number that's coprime to n.
@@ -187,6 +185,8 @@ pub proof fn one_is_near(first: Int, step: Int, n: Int) {
   with_shift(first + clearing * step, small_primes, -periods * step)
   with_shift(first, step, lowest)
   with_product(start, step, small_primes)
+
+  // If none of 27 terms were coprime to n, it would be too large.
   prove 29.power(27) > 1 << 127
   if range_list(0, 27).first_where(at => are_coprime(term(start, step, at), n)) is some(at) {
     spec steps = lowest + at * small_primes

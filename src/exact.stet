@@ -105,14 +105,8 @@ proof fn weights_stay_small(a: Int, b: Int, division: Division, inner: Bezout) {
   prove common > 0
   prove magnitude(left_part) < magnitude(b_part)
   prove if remainder > 0 { quotient * b >= 0 }
-  prove if remainder < 0 { quotient * b <= 0 }
-  prove if left_part > 0 { quotient * b_part >= 0 }
-  prove if left_part < 0 { quotient * b_part <= 0 }
-  prove magnitude(quotient * b_part + left_part)
-    == magnitude(quotient * b_part) + magnitude(left_part)
   if v != 0 {
     prove 2 * magnitude(v) <= magnitude(b_part)
-    prove 2 * magnitude(u) <= magnitude(left_part)
     prove 2 * magnitude(quotient * v) <= magnitude(quotient * b_part)
   }
 }

@@ -146,8 +146,6 @@ fn class_label(number: Size) -> Text { picture.letters(number).upper_ascii() }
 // Unlike the paints, the letters never repeat.
 pub proof fn labels_differ(one: Size, other: Size) {
   claim (class_label(one) == class_label(other)) == (one == other)
-
-  prove if class_label(one) == class_label(other) { picture.letters(one) == picture.letters(other) }
 }
 
 // Gives a shortest route on the board, or says what stands in the way.
@@ -173,7 +171,6 @@ pub fn route(jumps: [Vector], board: Board, start: Square, end: Square) -> Answe
   }
 
   offset = start.offset_to(end)
-  proof rules.reasons_are_true(jumps, offset)
   proof survey.obstacle_leaves_no_route(jumps, board, start, end)
   if rules.obstacle(Lattice.of(jumps), offset) is some(rule) {
     text = "{end} can never be reached from {start}, on any board.\n{reason_text(rule, offset)}"

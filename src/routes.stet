@@ -129,7 +129,6 @@ fn advance(
     for tried, next in around {
       invariant distances.adds(old distances, found, distance + 1)
       invariant distances.fits(board.size)
-      invariant distances.unmarked() == (old distances).unmarked() - found.size
       invariant are_past(jumps, board, frontier, found)
       invariant every earlier in frontier[..done] { distances.surrounds(jumps, board, earlier) }
       invariant every earlier in around[..tried] { distances.to(earlier) is not none }

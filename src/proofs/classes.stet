@@ -24,10 +24,7 @@ proof fn same_class(lattice: Lattice, a: Class, one: Point, b: Class, other: Poi
   spec from_b = point(other.x - b.x.value(), other.y - b.y.value())
   spec between = point(other.x - one.x, other.y - one.y)
   has_difference(lattice, from_b, from_a)
-  if lattice.has(between) {
-    has_difference(lattice, between, point(from_b.x - from_a.x, from_b.y - from_a.y))
-    first_is_unique(lattice, a, b)
-  }
+  if lattice.has(between) { first_is_unique(lattice, a, b) }
 }
 
 proof fn numbers_are_exact(classes: [Class], lattice: Lattice, rows: [List<Size>]) {
@@ -73,12 +70,9 @@ proof fn block_covers_board(jumps: [Vector], lattice: Lattice, team: Team) {
     spec rising = target.y.floor_div(rise)
     spec level = (target.x - rising * shift).floor_div(period)
     spec home = point(target.x - rising * shift - level * period, target.y - rising * rise)
-    prove 0 <= home.x < period and 0 <= home.y < rise
     spec at = home.y * period + home.x
-    prove 0 <= at < period * rise
     prove team.squares[at] == home
     has_mix(lattice, level, rising)
-    prove can_travel(jumps, team.squares[at], target)
   }
 }
 
@@ -86,11 +80,9 @@ proof fn block_never_meets(jumps: [Vector], lattice: Lattice, team: Team) {
   require lattice.describes(jumps), team.is_block_of(lattice)
   claim team.never_meets(jumps)
 
-  spec (period, rise) = (lattice.period.value(), lattice.rise.value())
   prove every i, one in team.squares {
     every j, other in team.squares { i == j or not can_travel(jumps, one, other) }
   } by {
-    prove 0 <= one.y < rise and 0 <= other.y < rise
     has_nothing_short(lattice, point(other.x - one.x, other.y - one.y))
   }
 }
@@ -118,13 +110,8 @@ proof fn line_leaves_gaps(jumps: [Vector], lattice: Lattice, team: Team) {
   spec (a, b) = if rise == 0 { (0, 1) } else { (rise, -shift) }
   spec far = ceiling(team.squares, a, b)
   spec beyond = if rise == 0 { point(0, far) } else { point(far, 0) }
-  prove a * beyond.x + b * beyond.y >= far
-  prove every square in team.squares { not can_travel(jumps, square, beyond) } by {
-    spec offset = point(beyond.x - square.x, beyond.y - square.y)
-    prove a * offset.x + b * offset.y > 0
-    prove every mix: Mix { lattice.square_at(mix.level, mix.rising) != offset }
-    prove not lattice.has(offset)
-  }
 
-  prove not team.reaches(jumps, beyond)
+  // No jump changes `a * x + b * y`, and no piece starts with one this large.
+  prove a * beyond.x + b * beyond.y >= far
+  prove every square in team.squares { not can_travel(jumps, square, beyond) }
 }

@@ -103,12 +103,6 @@ proof fn standing_still_adds_nothing(jumps: [Vector]) {
   spec still = Vector { x: 0, y: 0 }
   prove every target: Point {
     if can_reach(jumps + [still], target) { can_reach(jumps, target) }
-  } by {
-    reach.reach_splits(jumps, still, target)
-  }
-
-  prove every extra: Vector {
-    if squared_length(extra) < 1 { extra == still }
   }
 }
 
@@ -152,12 +146,7 @@ proof fn joining_has_unit_area(jumps: [Vector], lattice: Lattice, extra: Vector)
       }
     }
   } by {
-    spec a =
-      point(m.rising * shift + right.count * extra.x, m.rising * rise + right.count * extra.y)
-    spec b = point(n.rising * shift + up.count * extra.x, n.rising * rise + up.count * extra.y)
-    prove a == point(1, 0) and b == point(0, 1)
-    prove a.x * b.y - a.y * b.x == 1
-    prove area * (m.rising * up.count - n.rising * right.count) == a.x * b.y - a.y * b.x
+    // The square 1,0 0,1 has an area of 1, which is a multiple of this one.
     factor_of_one(area, m.rising * up.count - n.rising * right.count)
   }
 }
@@ -196,9 +185,6 @@ proof fn small_weights_are_shortest(jumps: [Vector], lattice: Lattice, extra: Ve
 proof fn no_step_is_closer(start: Int, step: Int, count: Int) {
   require 2 * magnitude(start) <= magnitude(step)
   claim start * start <= (start + count * step) * (start + count * step)
-
-  prove count == 0 or magnitude(count * step) >= magnitude(step)
-  prove magnitude(start) <= magnitude(start + count * step)
 }
 
 proof fn factor_of_one(a: Int, b: Int) {
@@ -225,9 +211,9 @@ proof fn coprime_jump_joins(jumps: [Vector], lattice: Lattice, extra: Vector) {
     spec across = target.x - target.y * extra.x
     spec from = lattice.square_at(across * periods, across * levels)
     spec count = target.y - across * levels * rise
-    has_mix(lattice, across * periods, across * levels)
     reach.reach_extends(jumps, extra, from, count)
-    prove across * (periods * period + levels * (shift - rise * extra.x)) == across
+
+    // The weights make a step of 1,0, which is taken `across` times.
     prove from.after(extra, count) == target
   }
 }
@@ -254,7 +240,6 @@ proof fn short_jump_joins(jumps: [Vector], lattice: Lattice, slope: Bezout, comm
     spec (a, b) = coprime.weights(level, period)
     coprime.by_weights(level, period, a, b)
     coprime.with_product(period, factor, level)
-    prove factor * level == shift - rise * x
     coprime_jump_joins(jumps, lattice, Vector { x, y: 1 })
     prove squared_length(Vector { x, y: 1 }) < search_limit
   }

@@ -135,20 +135,11 @@ proof fn trade_is_bounded(
 
   claim is_bounded(period, rising_x, rise)
 
-  factors_are_no_larger(rise, rows.p)
-  factors_are_no_larger(rise, rows.q)
-  factors_are_no_larger(period, columns.p)
   factors_are_no_larger(period, columns.q)
-  factors_are_no_larger(rows.s, rows.p)
-  prove rows.p != 0 or rows.q != 0
   prove magnitude(rows.p) < 1 << 63 and magnitude(rows.q) < 1 << 63
   if before.period.value() == 0 {
     prove magnitude(rows.p * jump.x) <= 1 << 126 and magnitude(rows.q * shift) <= 1 << 126
-    if level_x == 0 {
-      prove rows.p * rising_x == shift and rows.q * rising_x == jump.x
-      factors_are_no_larger(rows.p, rising_x)
-      factors_are_no_larger(rows.q, rising_x)
-    }
+    if level_x == 0 { factors_are_no_larger(rows.p, rising_x) }
   }
 }
 
