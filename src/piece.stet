@@ -54,6 +54,10 @@ spec fn allows(jumps: [Vector], jump: Vector) -> Bool {
   jumps.has(jump) or jumps.has(jump.reversed())
 }
 
+spec fn has_no_repeats(jumps: [Vector]) -> Bool {
+  every at, jump in jumps { not allows(jumps[..at], jump) }
+}
+
 // Reads two numbers with a separator between them, as in "3,-1".
 pub fn parse_vector(text: Str, separator: Ascii = ',') -> Vector? {
   claim every vector: Vector { (result == vector) == spells(text, separator, vector) }
@@ -79,8 +83,11 @@ pub fn parse_jumps(words: [Text]) -> List<Vector> {
     }
   }
 
+  claim if succeeds { has_no_repeats(result) }
+
   var jumps = Set<Vector>()
   for done, word in words {
+    invariant has_no_repeats(jumps.keys())
     invariant every earlier in words[..done] {
       any jump: Vector { stands_for(earlier, jump) }
     }
@@ -92,6 +99,7 @@ pub fn parse_jumps(words: [Text]) -> List<Vector> {
     named = parse_word(word) else fail UnknownJump { word }
     spec before = jumps.keys()
     for added, jump in named {
+      invariant has_no_repeats(jumps.keys())
       invariant every other: Vector {
         allows(jumps.keys(), other) == (allows(before, other) or allows(named[..added], other))
       }

@@ -163,6 +163,14 @@ test "two squares have the same letter just if the piece can travel between them
   expect said[2] == "{firsts.size}"
 }
 
+test "the columns widen just when a class needs two letters" {
+  height = each(26, 27, 28)
+  text = colors([Vector { x: 1, y: 0 }], Dimensions { width: 1, height }, false).text
+  labels = reader.labels(text.cut_text("\n\n").0).values().reversed()
+  expect labels == List.filled_by(height, y => model.column_name(y).upper_ascii())
+  expect text.contains(if height > 26 { "\n 0   A\n" } else { "\n 0  A\n" })
+}
+
 test "paint changes no letter, and a class has one paint of twelve" (words: Words, shape: Shape) {
   jumps = model.jumps_of(words)
   (width, height) = shape.sides()
