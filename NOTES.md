@@ -18,13 +18,18 @@
 4. Every route uses only my piece's jumps, and lands only on squares of my board.
 5. No route is shorter than the one that I'm given, and I'm told there's none only if there's none.
 6. A suggested jump really joins all the classes, and I get one whenever one exists.
+7. The piece and the board that are searched are just the ones that I wrote.
+8. Every count that I'm shown is exact.
+9. Every command finishes, given enough memory.
 
 ## Other rules
 - A coordinate may be any integer from -(2^63 - 1) to 2^63 - 1. What's worked out from it is exact,
   however large it gets.
+- A coordinate or a side may have a plus sign, and any number may have leading zeros.
 - A jump that's given twice, or with its reverse, is listed once. `0,0` is allowed, and adds nothing.
 - A size of more than 2^48 squares is refused. Below that, only memory limits a board.
-- A drawing's rows must all be the same length. Spaces, tabs and blank lines in it are ignored.
+- A drawing's rows must all be the same length. Spaces, tabs and blank lines in it are ignored, and
+  so is a byte order mark at its start.
 - Giving both `--size` and `--board` is an error, and so is starting or ending in a hole.
 - If a square is in another class, `route` gives the divisibility reason and doesn't blame the edges.
 - Where routes tie, the one that's printed depends on the order of the jumps.

@@ -80,20 +80,45 @@ the machine's memory and be killed by the system, with no message (a shell shows
 limit before you try a huge board.
 
 ## What's proved, and what's only tested
-These are proved of every answer, for any piece and board:
-- A square is called unreachable on the endless board exactly when it is. The divisibility reason
-  is true of every jump, and false of that square.
+These are proved, for any piece and board.
+
+**Reading what you give it**
+- The piece's jumps are just those that its words stand for, each listed once. Words are refused
+  only if one of them stands for no jump. The proof takes each name's leap from the program's table.
+- A drawn board has just the squares of its drawing. A drawing is refused only if it's empty, has
+  uneven rows or has an unknown mark.
+- A size, an offset and a square are read as written, and a square is written by its own name.
+
+**The endless board**
+- A square is called unreachable exactly when it is. The divisibility reason is true of every jump,
+  and false of that square. The conditions behind "Reaches" hold at just the squares in reach.
 - The basis reaches just the squares that the jumps do, and pieces that reach the same squares get
   the same basis.
-- Two squares are in the same class exactly when the piece can get from one to the other.
-- A suggested jump lets the piece reach every square. If there's no suggestion, either the piece
-  does already, or no one jump would be enough.
-- A route uses only the piece's jumps, lands only on the board, and is as short as any other. None
-  is given only if there's none.
-- Each distance on a map is the fewest jumps, and a square is marked as cut off exactly when the
-  endless board has a route to it and this board doesn't.
+- Two squares are in the same class exactly when the piece can get from one to the other. Each class
+  in a picture gets letters of its own.
+- The number of classes is exact, and so is the number that a picture shows. It's infinite just when
+  it's said to be.
+- A suggested jump lets the piece reach every square, and no shorter one would. If there's no
+  suggestion, either the piece does already, or no one jump would be enough.
 
-These are only tested:
-- Reading jumps, squares and drawings, and turning the answers into text, letters and totals.
-- The number of classes, and that a suggested jump is a shortest one.
-- That each command finishes without crashing. Overflow and indexes are checked at run time.
+**A finite board**
+- A route uses only the piece's jumps, lands only on the board, and is as short as any other. None
+  is given only if there's none, and the edges are blamed only if the endless board has one.
+- Each distance on a map is the fewest jumps, and a square counts as cut off exactly when the
+  endless board has a route to it and this board doesn't. The totals, and the list of squares that
+  are cut off, agree with those.
+
+**Finishing**
+- Working out an answer comes to an end, including the search for an extra jump, and no overflow or
+  bad index can crash it. That doesn't say how long it takes, or that there's enough memory or
+  stack.
+
+The proofs stop at the values that are put into words and pictures. These are only tested:
+- The wording: how a reason, a "Reaches" line, a basis, a route or a total is written, and that each
+  value, letter and mark is put in its right place. The tests read the text back for generated
+  pieces and boards, and check it against slow models that share none of the program's logic.
+- That each name in the table is the well-known leaper.
+- That each command is handed the right options, and its exit code and error messages.
+- The order of the jumps, of the letters and of the squares that are cut off, and the paints.
+
+Running out of memory has only been tried by hand.
