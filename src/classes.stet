@@ -71,6 +71,8 @@ pub fn coloring(lattice: Lattice, size: Dimensions) -> Coloring {
       invariant row.size == x
         and is_numbering(numbers)
         and is_numbered(numbers.keys(), lattice, y, row)
+
+      // A new class leaves the numbers of the rows below as they were.
       invariant every earlier, done in rows { is_numbered(numbers.keys(), lattice, earlier, done) }
       invariant every number: Size {
         (number < numbers.size) == (row.has(number) or any done in rows { done.has(number) })

@@ -104,7 +104,11 @@ pub fn parse_jumps(words: [Text]) -> List<Vector> {
         allows(jumps.keys(), other) == (allows(before, other) or allows(named[..added], other))
       }
 
+      spec kept = jumps.keys()
       if not jumps.has(jump.reversed()) { jumps.add(jump) }
+
+      // Whether or not it was added, the piece can now make this jump, and no other new one.
+      prove jumps.keys() == if allows(kept, jump) { kept } else { kept + [jump] }
     }
   }
 
