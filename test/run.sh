@@ -55,3 +55,10 @@ printed 'Classes: 8 (8 shown)'
 # A route may take in every square.
 leaper 0 route wazir --size 1x1000000 --from a1 --to a1000000
 printed '999,999 jumps: a1 a2 '
+
+# No machine could hold this board, but a typo or a divisibility reason doesn't need it.
+vast=17592186044416x16
+leaper 2 map rook --size $vast --from a1
+leaper 2 route knight --size $vast --from A1 --to b3
+leaper 1 route camel --size $vast --from a1 --to a2
+printed 'a2 can never be reached from a1, on any board'
