@@ -66,7 +66,9 @@ pub fn parse_square(text: Str) -> Square? {
 pub type Board { pub readonly size: Dimensions, rows: List<List<Bool>> }
   claim @rows.size == @size.height and every row in @rows { row.size == @size.width }
 
+// A size can be far larger than the machine's memory, so it mustn't take any.
 pub fn Board.rectangle(size: Dimensions) -> Board {
+  claim never allocates
   claim every square: Square {
     result.has(square) == (square.x < size.width and square.y < size.height)
   }
