@@ -61,10 +61,12 @@ pub fn parse_square(text: Str) -> Square? {
   Square { x: try Size.of(column - 1), y: try Size.of(row - 1) }
 }
 
-// A rectangle that may have holes. `rows` is false where there's a hole, and has the bottom row
-// first.
-pub type Board { pub readonly size: Dimensions, rows: List<List<Bool>> }
-  claim @rows.size == @size.height and every row in @rows { row.size == @size.width }
+// A rectangle that may have holes. Only a board that was drawn has `drawn` rows. They're false
+// where there's a hole, and the bottom one comes first.
+pub type Board { pub readonly size: Dimensions, drawn: List<List<Bool>>? }
+  claim if @drawn is some(rows) {
+    rows.size == @size.height and every row in rows { row.size == @size.width }
+  }
 
 // A size can be far larger than the machine's memory, so it mustn't take any.
 pub fn Board.rectangle(size: Dimensions) -> Board {
@@ -73,11 +75,13 @@ pub fn Board.rectangle(size: Dimensions) -> Board {
     result.has(square) == (square.x < size.width and square.y < size.height)
   }
 
-  Board { size, rows: List.filled(size.height, List.filled(size.width, true)) }
+  Board { size, drawn: none }
 }
 
 pub fn Board.has(self, square: Square) -> Bool {
-  square.x < @size.width and square.y < @size.height and @rows[square.y][square.x]
+  if square.x >= @size.width or square.y >= @size.height { return false }
+  rows = @drawn else return true
+  rows[square.y][square.x]
 }
 
 pub type BadDrawing = empty | unknown_mark(line: Int) | uneven(line: Int)
@@ -143,7 +147,7 @@ pub fn parse_drawing(text: Str) -> Board {
   }
 
   rows.reverse()
-  Board { size: Dimensions { width, height: rows.size }, rows }
+  Board { size: Dimensions { width, height: rows.size }, drawn: rows }
 }
 
 fn parse_row(line: Str) -> List<Bool>? {
