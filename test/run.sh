@@ -62,3 +62,7 @@ leaper 2 map rook --size $vast --from a1
 leaper 2 route knight --size $vast --from A1 --to b3
 leaper 1 route camel --size $vast --from a1 --to a2
 printed 'a2 can never be reached from a1, on any board'
+
+# Nor does a short route.
+leaper 0 route knight --size $vast --from a1 --to b2
+printed '4 jumps: a1 b3 c5 d3 b2'
