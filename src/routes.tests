@@ -48,3 +48,23 @@ test "a jump that is far longer than the board is never made" {
   expect shortest(jumps, board, Square { x: 1, y: 1 }, Square { x: 2, y: 1 })?.size == 2
   expect shortest(jumps, board, Square { x: 1, y: 1 }, Square { x: 1, y: 2 }) is none
 }
+
+// Three small jumps from near a1 stay inside 20x20, so no more of a board matters. These boards are
+// too large to search, or to keep anything for each of their rows or columns.
+test "a short route is the same however far the board goes on" (
+  pairs: SmallPiece,
+  x: Short,
+  y: Short,
+  pick: u8,
+) {
+  (width, height) = each((1 << 43, 20), (20, 1 << 43))
+  (jumps, start) = (model.vectors(pairs), Square { x, y })
+  small = Board.rectangle(Dimensions { width: 20, height: 20 })
+  distances = distances_from(jumps, small, start)
+  ends = List
+    .filled_by(400, at => Square { x: at % 20, y: at / 20 })
+    .filter(square => distances.to(square) is some(distance) and distance <= 3)
+  end = ends[Int(pick) % ends.size]
+  expect shortest(jumps, Board.rectangle(Dimensions { width, height }), start, end)
+    == shortest(jumps, small, start, end)
+}
