@@ -73,11 +73,15 @@ endless board, but that the edges or holes cut off.
 
 The exit code is 1 if `reach` or `route` finds no way, 2 for bad input, and 3 if output was lost.
 
-The whole board is kept in memory: a knight's map of 10,000 by 10,000 squares takes about 2 GB and
-13 seconds. A board that's too large for the machine isn't refused beforehand. Under a limit such as
-`ulimit -v`, `leaper` says that it ran out of memory, and exits with 102. With no limit, it can fill
-the machine's memory and be killed by the system, with no message (a shell shows 137). So set a
-limit before you try a huge board.
+`map` and `colors` keep the whole board in memory: a knight's map of 10,000 by 10,000 squares takes
+about 2 GB and 13 seconds. `route` stops searching when it arrives, so a short route is quick even
+on 100,000 by 100,000. It keeps each row that it visits from column a onward, so a long search, or
+squares that are millions from a1, can still take gigabytes.
+
+Work that's too large for the machine isn't refused beforehand. Under a limit such as `ulimit -v`,
+`leaper` says that it ran out of memory, and exits with 102. With no limit, it can fill the
+machine's memory and be killed by the system, with no message (a shell shows 137). So set a limit
+before you try a huge board.
 
 ## What's proved, and what's only tested
 These are proved, for any piece and board.
@@ -120,5 +124,7 @@ The proofs stop at the values that are put into words and pictures. These are on
 - That each name in the table is the well-known leaper.
 - That each command is handed the right options, and its exit code and error messages.
 - The order of the jumps, of the letters and of the squares that are cut off, and the paints.
+- That a short route doesn't search the rest of the board, and that a map with an impossibly long
+  row exits with 102.
 
-Running out of memory has only been tried by hand.
+Filling the machine's memory has only been tried by hand.

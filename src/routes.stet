@@ -47,7 +47,8 @@ pub spec fn is_fewest(
   }
 }
 
-// The fewest jumps from one square to each of the others.
+// The fewest jumps from one square to each of the others. The rows grow as squares are marked, so
+// they needn't cover the board.
 pub type Distances { rows: List<List<Size?>> }
 
 // Returns none if the square can't be reached.
@@ -55,7 +56,7 @@ pub fn Distances.to(self, square: Square) -> Size? { try (try @rows.get(square.y
 
 fn Distances.unknown(size: Dimensions) -> Distances {
   claim every square: Square { result.to(square) is none }
-  claim result.fits(size) and result.unmarked() == size.width * size.height
+  claim result.fits(size)
 
   Distances { rows: List.filled(size.height, List<Size?>.filled(size.width, none)) }
 }
@@ -66,15 +67,16 @@ fn Distances.set(edit self, square: Square, distance: Size) {
   }
 
   claim every size: Dimensions {
-    if (old self).fits(size) { @fits(size) }
+    if (old self).fits(size) and square.x < size.width and square.y < size.height { @fits(size) }
   }
 
-  claim if (old self).to(square) is none { @unmarked() == (old self).unmarked() - 1 }
+  claim if (old self).to(square) is none { @marked() == (old self).marked() + 1 }
 
+  @rows.grow_to(square.y + 1, [])
+  @rows[square.y].grow_to(square.x + 1, none)
   @rows[square.y][square.x] = distance
 }
 
-// Searches breadth first, one distance at a time.
 pub fn distances_from(jumps: [Vector], board: Board, start: Square) -> Distances {
   require board.has(start)
   claim every end: Square { is_fewest(jumps, board, start, end, result.to(end)) }
@@ -82,7 +84,23 @@ pub fn distances_from(jumps: [Vector], board: Board, start: Square) -> Distances
   claim terminates
   claim never panics
 
+  // Making room for the whole board at once takes less memory than growing to it.
   var distances = Distances.unknown(board.size)
+  search(edit distances, jumps, board, start, none)
+  proof finished_is_fewest(jumps, board, start, distances)
+  distances
+}
+
+// Searches breadth first, one distance at a time, and stops early if it gets to the goal.
+fn search(edit distances: Distances, jumps: [Vector], board: Board, start: Square, goal: Square?) {
+  proved require board.has(start), distances.fits(board.size)
+  proved require every square: Square { distances.to(square) is none }
+  claim distances.is_traceable(jumps, board, start)
+  claim distances.is_finished(jumps, board, start)
+    or (goal is some(square) and distances.is_settled_to(jumps, board, square))
+  claim terminates
+  claim never panics
+
   distances.set(start, 0)
   var frontier: List<Square> = [start], distance: Size = 0
   while not frontier.is_empty() {
@@ -94,17 +112,17 @@ pub fn distances_from(jumps: [Vector], board: Board, start: Square) -> Distances
 
     // Each distance takes a square of its own, so the search ends.
     invariant distances.fits(board.size)
-    invariant distance + distances.unmarked() + min(frontier.size, 1) <= Size.max_items()
+    invariant distance + min(frontier.size, 1) <= distances.marked()
     decreases Size.max_items() - distance
 
+    if goal is some(square) and distances.to(square) is not none { break }
+
+    proof marks_fit(distances.rows, board.size.width)
     spec (before, passed) = (distances, frontier)
     frontier = advance(edit distances, jumps, board, frontier, distance)
     proof search_goes_on(jumps, board, start, before, passed, distance, distances, frontier)
     distance += 1
   }
-
-  proof finished_is_fewest(jumps, board, start, distances)
-  distances
 }
 
 // Marks and returns the new squares that are one jump past the frontier, which is `distance` away.
@@ -118,7 +136,7 @@ fn advance(
   proved require distances.fits(board.size), distance < Size.max_items()
   claim never panics
   claim distances.fits(board.size)
-  claim distances.unmarked() == (old distances).unmarked() - result.size
+  claim distances.marked() == (old distances).marked() + result.size
   claim distances.adds(old distances, result, distance + 1)
   claim are_past(jumps, board, frontier, result)
   claim every square in frontier { distances.surrounds(jumps, board, square) }
@@ -154,7 +172,9 @@ pub fn shortest(jumps: [Vector], board: Board, start: Square, end: Square) -> Li
   }
 
   // Jumps are reversible, so a search from the end says which way is downhill from the start.
-  distances = distances_from(jumps, board, end)
+  // It starts with no rows, since the board may be far larger than memory.
+  var distances = Distances { rows: [] }
+  search(edit distances, jumps, board, end, start)
   proof no_shorter_route_back(jumps, board, start, end, distances)
   length = try distances.to(start)
   var route: List<Square> = [start], square = start

@@ -66,3 +66,6 @@ printed 'a2 can never be reached from a1, on any board'
 # Nor does a short route.
 leaper 0 route knight --size $vast --from a1 --to b2
 printed '4 jumps: a1 b3 c5 d3 b2'
+
+# A map does need the whole board. No machine has room for even one row of this one.
+leaper 102 map wazir --size 281474976710656x1 --from a1

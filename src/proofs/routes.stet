@@ -1,13 +1,22 @@
 part of routes
 
 spec fn Distances.fits(self, size: Dimensions) -> Bool {
-  @rows.size == size.height and every row in @rows { row.size == size.width }
+  @rows.size <= size.height and every row in @rows { row.size <= size.width }
 }
 
-spec fn Distances.unmarked(self) -> Int {
+spec fn Distances.marked(self) -> Int { marks_in(@rows) }
+
+spec fn marks_in(rows: [List<Size?>]) -> Int {
   claim result >= 0
 
-  @rows.sum(row => row.count(distance => distance is none))
+  rows.sum(row => row.count(distance => distance is not none))
+}
+
+proof fn marks_fit(rows: [List<Size?>], width: Int) {
+  require every row in rows { row.size <= width }
+  claim marks_in(rows) <= rows.size * width
+
+  if rows.size > 0 { marks_fit(rows[..rows.size - 1], width) }
 }
 
 // Each marked square is on the board, and is the start or is a jump past one that's closer by 1.
@@ -48,6 +57,11 @@ spec fn Distances.is_smooth_below(self, jumps: [Vector], board: Board, limit: In
       }
     }
   }
+}
+
+// The goal is marked, and every jump from a closer square has been tried.
+spec fn Distances.is_settled_to(self, jumps: [Vector], board: Board, goal: Square) -> Bool {
+  @to(goal) is some(limit) and @is_smooth_below(jumps, board, limit)
 }
 
 // The frontier has the farthest squares so far, and only their jumps remain to be tried.
@@ -122,7 +136,8 @@ proof fn grows_slowly(
   squares: [Square],
   at: Int,
 ) {
-  require distances.is_finished(jumps, board, start), 0 <= at < squares.size
+  require distances.to(start) == 0, distances.is_smooth_below(jumps, board, at)
+  require 0 <= at < squares.size
   require every square in squares { board.has(square) }
   require every i in 1..squares.size { is_jump(jumps, squares[i - 1], squares[i]) }
   claim if squares[0] == start { distances.to(squares[at]) is some(d) and d <= at }
@@ -142,13 +157,16 @@ proof fn no_shorter_route_back(
   end: Square,
   distances: Distances,
 ) {
-  require distances.is_finished(jumps, board, end)
+  require distances.is_traceable(jumps, board, end)
+  require distances.is_finished(jumps, board, end) or distances.is_settled_to(jumps, board, start)
   claim every walk: Walk {
     if is_route(jumps, board, start, end, walk.squares) {
       distances.to(start) is some(d) and d < walk.squares.size
     }
   } by {
-    grows_slowly(jumps, board, end, distances, walk.squares, walk.squares.size - 1)
+    if not (distances.to(start) is some(d) and d < walk.squares.size) {
+      grows_slowly(jumps, board, end, distances, walk.squares, walk.squares.size - 1)
+    }
   }
 }
 
