@@ -27,10 +27,15 @@ printed 'c3 is cut off from a1'
 leaper 2 map wazir --board missing.txt --from a1
 
 # Output that can't be written is reported.
-if [ -e /dev/full ]; then
+loses_output() {
   code=0
-  "$PROGRAM" describe knight > /dev/full 2> err || code=$?
-  [ "$code" = 3 ] && grep -q 'output was lost' err || { echo "lost output gave $code"; exit 1; }
+  "$PROGRAM" "$@" > /dev/full 2> err || code=$?
+  [ "$code" = 3 ] && grep -q 'output was lost' err || { echo "$*: lost output gave $code"; exit 1; }
+}
+
+if [ -e /dev/full ]; then
+  loses_output describe knight
+  loses_output --help
 fi
 
 # The longest jumps span an area of (2^63 - 1)^2 + 1.
