@@ -34,8 +34,13 @@ loses_output() {
 }
 
 if [ -e /dev/full ]; then
-  loses_output describe knight
   loses_output --help
+  for line in 'describe knight' 'reach camel --to 1,0' 'colors ferz' \
+    'route knight --from a1 --to b2' 'map knight --from a1'; do
+    loses_output $line
+    loses_output $line -h
+    loses_output help ${line%% *}
+  done
 fi
 
 # The longest jumps span an area of (2^63 - 1)^2 + 1.
