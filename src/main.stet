@@ -136,12 +136,22 @@ fn run(command: Command) -> Answer {
   }
 }
 
+// Prints the answer, and returns the exit code.
+fn deliver(answer: Answer) -> u8 {
+  io.write_stdout(answer.text) catch e { return io.report(3, "leaper: output was lost: {e}") }
+  if answer.is_negative { 1 } else { 0 }
+}
+
 fn main() -> u8 {
-  command = cli.read<Command>("leaper") catch e { return cli.report(e) }
+  // If the library printed the help, losing it would give 101 and not 3.
+  command = cli.read<Command>("leaper", prints_help: false) catch e {
+    if e.reason is not :help { return cli.report(e) }
+    return deliver(Answer { text: e.help.map(line => "{line}\n").join("") })
+  }
+
   answer = run(command) catch e {
     return io.report(2, "leaper: {system.unquoted_line(e.message)}")
   }
 
-  io.write_stdout(answer.text) catch e { return io.report(3, "leaper: output was lost: {e}") }
-  if answer.is_negative { 1 } else { 0 }
+  deliver(answer)
 }
