@@ -138,6 +138,16 @@ test "colors paints on a terminal, or when it's asked to" with scenarios {
   })
 }
 
+test "colors paints a terminal only if it can show colors" with scenarios {
+  with_tool(() => {
+    expect not is_painted("TERM=dumb colors ferz", has_terminal: true)
+    expect is_painted("TERM=dumb colors ferz --color on", has_terminal: true)
+    expect is_painted("TERM=xterm colors ferz", has_terminal: true)
+    expect is_painted("TERM=xterm-256color NO_COLOR= colors ferz", has_terminal: true)
+    expect not is_painted("TERM=xterm-256color colors ferz", has_terminal: false)
+  })
+}
+
 test "route prints a shortest route" with scenarios {
   with_tool(() => {
     expect_answer("route knight --from a1 --to b2", "4 jumps: a1 b3 c5 d3 b2")
