@@ -34,4 +34,6 @@
 - If a square is in another class, `route` gives the divisibility reason and doesn't blame the edges.
 - Where routes tie, the one that's printed depends on the order of the jumps.
 - `colors` letters the classes in the order that they appear, by rows from 0,0. Its paints repeat
-  after twelve classes, but its letters never do. Setting `NO_COLOR` turns off `--color auto`.
+  after twelve classes, but its letters never do.
+- `--color auto` paints only a terminal that has colors. So it doesn't if `TERM` is `dumb` or unset,
+  or if `NO_COLOR` is set and isn't empty.

@@ -2,6 +2,7 @@
 import cli
 import io
 import system
+import terminal
 import ./board { Board, Dimensions, Square }
 import ./piece { Leaper, Vector }
 import ./report { Answer }
@@ -106,7 +107,7 @@ fn read_square(text: Str, on: Board) -> Square {
 
 fn should_paint(when: When) -> Bool {
   match when {
-    :auto => Terminal.is_terminal(:output) and Env.get("NO_COLOR") is none
+    :auto => terminal.palette(:output) is :ansi16 | :ansi256 | :true_color
     :on => true
     :off => false
   }
