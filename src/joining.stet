@@ -37,6 +37,9 @@ pub fn suggest(jumps: [Vector]) -> Suggestion {
     every jump in jumps { is_on_grid(point(jump.x, jump.y), factor.value()) }
   }
 
+  // Every number is a multiple of 1, so that would be no reason.
+  claim if result is :impossible(factor) { magnitude(factor.value()) != 1 }
+
   lattice = Lattice.of(jumps)
   if is_whole_board(lattice) { return :not_needed }
 

@@ -166,7 +166,7 @@ pub fn route(jumps: [Vector], board: Board, start: Square, end: Square) -> Answe
     if can_reach(jumps, point(end.x - start.x, end.y - start.y)) {
       result.text == cut_off_text(start, end)
     } else {
-      ends_with_reason(result.text, jumps, start.offset_to(end))
+      ends_with_reason(result.text, jumps, Vector { x: end.x - start.x, y: end.y - start.y })
     }
   }
 
