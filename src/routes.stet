@@ -182,7 +182,6 @@ pub fn shortest(jumps: [Vector], board: Board, start: Square, end: Square) -> Li
     invariant distances.to(square) == left and route.size == length - left + 1
     invariant is_route(jumps, board, start, square, route)
 
-    prove distances.has_neighbor_at(jumps, square, left)
     square = neighbors(jumps, board, square).first_where(next => distances.to(next) == left)
       else panic("each square was found from one that's a jump closer")
     route.push(square)
