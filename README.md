@@ -89,8 +89,8 @@ These are proved, for any piece and board.
 **Reading what you give it**
 - The piece's jumps are just those that its words stand for, each listed once. Words are refused
   only if one of them stands for no jump. The proof takes each name's leap from the program's table.
-- A drawn board has just the squares of its drawing. A drawing is refused only if it's empty, has
-  uneven rows or has an unknown mark.
+- A drawn board has just the squares of its drawing, once spaces and blank lines are taken out. A
+  drawing is refused only if it's empty, has uneven rows or has an unknown mark.
 - A size, an offset and a square are read as written, and a square is written by its own name.
 
 **The endless board**
@@ -118,6 +118,9 @@ These are proved, for any piece and board.
   stack.
 
 The proofs stop at the values that are put into words and pictures. These are only tested:
+- That `describe`, `colors` and `map` put your piece and board to the proved code, and show all of
+  its answer, such as each condition under "Reaches". For `reach` and `route`, it's proved of the
+  yes or no, the reason for a no, and the route.
 - The wording: how a reason, a "Reaches" line, a basis, a route or a total is written, and that each
   value, letter and mark is put in its right place. The tests read the text back for generated
   pieces and boards, and check it against slow models that share none of the program's logic.
