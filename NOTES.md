@@ -1,10 +1,18 @@
 # Notes
 
 ## Open questions about the spec
+- **Should a space in a drawing be a gap?** Spaces and blank lines are ignored, so that `. . #` can
+  be written. But three rows of `...` that are indented to make a slanted board are then read as a
+  plain 3x3, with no warning, and a route can land where a space was drawn. The alternative is to
+  refuse a drawing whose marks don't line up, or that has a blank line between its rows.
+- **Should there be a largest board?** The spec gives none, so work that's too large for the machine
+  is tried anyway, and may be killed with no message. A limit, such as 10,000 by 10,000, would give
+  a plain error, but would also refuse boards that a larger machine could manage.
 - **Does a jump include its mirror images?** The spec only calls jumps reversible. So `1,2` is that
   vector and its reverse, and nothing more. `1:2` is the chess convention, with all eight directions.
 - **What counts as "one extra jump"?** Taken as one vector and its reverse. So the dabbaba (`0:2`)
-  gets no suggestion, although `0:1`, which is two vectors, would join its classes.
+  gets no suggestion, although `0:1`, which is two vectors, would join its classes. The help calls
+  `0:1` a JUMP too, but if it counted as one here, every piece would have a suggestion.
 - **How is a board supplied?** Taken as either a size or a drawing, which may have holes. The rim of
   a hole counts as an edge.
 - **Cut off from where?** Taken as relative to a starting square: a square is cut off if the piece
@@ -30,6 +38,7 @@
 - A size of more than 2^48 squares is refused. Below that, only memory limits a board.
 - A drawing's rows must all be the same length. Spaces, tabs and blank lines in it are ignored, and
   so is a byte order mark at its start.
+- If an option is given twice, the last one counts.
 - Giving both `--size` and `--board` is an error, and so is starting or ending in a hole.
 - If a square is in another class, `route` gives the divisibility reason and doesn't blame the edges.
 - Where routes tie, the one that's printed depends on the order of the jumps.

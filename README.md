@@ -47,6 +47,7 @@ most one jump along a row, and at most one that goes up.
 Squares are named as in chess, from a1 at the bottom left, and column aa follows z. The board is 8x8
 unless you give `--size WxH` or `--board FILE`. The file is a drawing with `.` for a square and `#`
 for a hole, and `-` reads it from standard input. A piece may leap over a hole, but can't land there.
+Spaces and blank lines are ignored, and leave no gap, so write `#` wherever there's no square.
 
 `route` finds a shortest route.
 
