@@ -3,7 +3,14 @@ import server/scenarios { CommandResult, run_command }
 import ./model { Sketch, square_name }
 
 fn with_tool(scene: fn()) {
-  files = [("wall", "...\n##.\n...\n"), ("ragged", "...\n..\n"), ("typo", "..o\n"), ("empty", "")]
+  files = [
+    ("wall", "...\n##.\n...\n"),
+    ("ragged", "...\n..\n"),
+    ("typo", "..o\n"),
+    ("empty", ""),
+    ("slant.txt", "\n  ...\n ...\n...\n"),
+  ]
+
   scenarios.run(
     main,
     autostart: false,
@@ -13,8 +20,8 @@ fn with_tool(scene: fn()) {
 }
 
 // Expects the command to print nothing but an error that has these words in it, and exit with 2.
-fn expect_refusal(arguments: Str, words: Str) {
-  outcome = run_command(arguments)
+fn expect_refusal(arguments: Str, words: Str, input: Str = "") {
+  outcome = run_command(arguments, input: input)
   expect outcome.exit_code == 2 and outcome.stdout == ""
   expect outcome.stderr.contains(words)
 }
@@ -200,6 +207,28 @@ test "a board that can't be read is refused" with scenarios {
     expect_refusal("{route} typo", "typo: line 1: write . for a square")
     expect_refusal("{route} empty", "empty: the drawing is empty")
     expect_refusal("{route} wall --size 3x3", "not both")
+  })
+}
+
+test "a drawing with a gap in it is refused, at the first line at fault" with scenarios {
+  with_tool(() => {
+    route = "route wazir --board - --from a1"
+    for (arguments, input, line) in [
+      ("{route} --to f1", "... ...\n... ...\n", 1),
+      ("map wazir --board slant.txt --from a1", "", 3),
+      ("{route} --to a3", "...\n...\n \t\n...\n", 3),
+    ] {
+      expect_refusal(arguments, "line {line}: ", input)
+      expect_refusal(arguments, "write # where there's no square", input)
+    }
+  })
+}
+
+test "even spacing makes no gap" with scenarios {
+  with_tool(() => {
+    input = "\n  . . .  \r\n  # # .\r\n  . . .\t\r\n \n\n"
+    expect run_command("route wazir --board - --from a1 --to a3", input: input)
+      == CommandResult { stdout: "6 jumps: a1 b1 c1 c2 c3 b3 a3\n" }
   })
 }
 
