@@ -1,6 +1,7 @@
 // Finite boards, and their squares.
 import ./picture { is_letters, rank_of }
 import ./piece { Vector }
+import ./spacing { has_marks, is_spaced_like }
 
 part proofs/board
 
@@ -84,7 +85,9 @@ pub fn Board.has(self, square: Square) -> Bool {
   rows[square.y][square.x]
 }
 
-pub type BadDrawing = empty | unknown_mark(line: Int) | uneven(line: Int)
+// Lines are counted from 1, blank ones included.
+pub type BadDrawing = empty | at_line(line: Int, Fault)
+pub type Fault = unknown_mark | wrong_length
 
 spec fn marks_of(line: [u8]) -> [u8] { line.filter(mark => mark != ' ' and mark != '\t') }
 
@@ -107,13 +110,35 @@ spec fn is_row_of(row: [Bool], marks: [u8]) -> Bool {
   row.size == marks.size and every x in 0..row.size { row[x] == (marks[x] == '.') }
 }
 
+// A blank line is out of place between two rows, and a row if it isn't spaced like the top one.
+spec fn is_out_of_place(lines: [Str], at: Int) -> Bool {
+  top = lines.find_where(line => has_marks(line)) else return false
+  line = lines.get(at) else return false
+  if has_marks(line) { return not is_spaced_like(line, lines[top]) }
+  top < at and any below in at..lines.size { has_marks(lines[below]) }
+}
+
+// The drawing's first `count` lines are well drawn and evenly spaced.
+spec fn is_faultless(lines: [Str], count: Int) -> Bool {
+  0 <= count <= lines.size
+    and is_well_drawn(drawn_rows(lines[..count]))
+    and every at in 0..count { not is_out_of_place(lines, at) }
+}
+
 // Reads a line for each row, from the top down, with . for a square and # for a hole. Spaces and
 // blank lines are ignored.
 pub fn parse_drawing(text: Str) -> Board {
   claim terminates
   claim never panics
   spec drawn = drawn_rows(text.lines())
-  claim succeeds == (drawn.size > 0 and is_well_drawn(drawn))
+  claim succeeds == (drawn.size > 0 and is_faultless(text.lines(), text.lines().size))
+  claim if fails :empty { drawn.size == 0 }
+  claim if fails :at_line(line, _) {
+    is_faultless(text.lines(), line - 1)
+      and not is_faultless(text.lines(), line)
+      and line <= text.lines().size
+  }
+
   claim if succeeds {
     result.size.width == drawn[0].size and result.size.height == drawn.size
   }
@@ -128,14 +153,16 @@ pub fn parse_drawing(text: Str) -> Board {
   var rows = List<List<Bool>>()
   lines = text.lines()
   for index, line in lines {
-    invariant is_well_drawn(drawn_rows(lines[..index]))
-      and rows.size == drawn_rows(lines[..index]).size
+    invariant is_faultless(lines, index) and rows.size == drawn_rows(lines[..index]).size
     invariant every y, row in rows { is_row_of(row, drawn_rows(lines[..index])[y]) }
 
     proof drawing_grows(lines, index + 1)
-    row = parse_row(line) else fail BadDrawing.unknown_mark(index + 1)
+    row = parse_row(line) else fail BadDrawing.at_line(index + 1, :unknown_mark)
     if row.is_empty() { continue }
-    if rows.first() is some(top) and top.size != row.size { fail BadDrawing.uneven(index + 1) }
+    if rows.first() is some(top) and top.size != row.size {
+      fail BadDrawing.at_line(index + 1, :wrong_length)
+    }
+
     rows.push(row)
   }
 

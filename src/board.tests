@@ -20,8 +20,26 @@ test "a drawing has its top row first" {
 }
 
 expect parse_drawing(each("", " \n\n")) fails :empty
-expect parse_drawing("..\n\n.x") fails :unknown_mark(3)
-expect parse_drawing("..\n...") fails :uneven(2)
+expect parse_drawing("..\n\n.x") fails :at_line(3, :unknown_mark)
+expect parse_drawing("..\n...") fails :at_line(2, :wrong_length)
+
+table Space | bytes: Str {
+  nothing   | ""
+  one       | " "
+  two       | "  "
+  tab       | "\t"
+  both      | " \t"
+}
+
+// An even way to space a drawing.
+data Style { indent: Space, gap: Space, end: Space, is_from_windows: Bool }
+
+fn Style.apply(self, plain: Str) -> Text {
+  line_end = if @is_from_windows { "\r\n" } else { "\n" }
+  blank = "{@end.bytes}{line_end}"
+  rows = plain.lines().map(row => row.char_list().map(mark => "{mark}").join(@gap.bytes))
+  blank + rows.map(row => "{@indent.bytes}{row}{blank}").join("") + blank
+}
 
 test "a drawn board has just the squares of its drawing, however it's spaced" (sketch: Sketch) {
   plain = sketch.drawing()
@@ -37,6 +55,45 @@ test "a drawn board has just the squares of its drawing, however it's spaced" (s
       }
     }
   }
+}
+
+fn expect_verdict_of_model(text: Str) {
+  if text.is_blank() {
+    expect parse_drawing(text) fails :empty
+  } else if model.first_line_at_fault(text) is some(wanted) {
+    expect parse_drawing(text) fails :at_line(line, _) and line == wanted
+  } else {
+    rows = text.lines().map(line => line.words().list().join("")).filter(row => row != "")
+    expect parse_drawing(text) == parse_drawing(rows.join("\n"))
+  }
+}
+
+test "every short drawing is accepted, or refused at its first fault" {
+  var texts: List<Text> = [""]
+  for _ in 0..7 {
+    texts = texts.flat_map(text => [".", " ", "\t", "\n"].map(more => text + more))
+    for text in texts { expect_verdict_of_model(text) }
+  }
+}
+
+table Stray | bytes: Str {
+  space     | " "
+  tab       | "\t"
+  line_end  | "\n"
+  hole      | "#"
+  letter    | "o"
+}
+
+type Strays = List<(u8, Stray)> where it.size <= 3
+
+test "a drawing with strays in it is accepted, or refused at its first fault" (
+  sketch: Sketch,
+  style: Style,
+  strays: Strays,
+) {
+  var text = style.apply(sketch.drawing())
+  for (at, stray) in strays { text.insert(Int(at) % text.size, stray.bytes) }
+  expect_verdict_of_model(text)
 }
 
 test "a size may have 2^48 squares, and no more" {

@@ -90,8 +90,8 @@ fn read_board(size: Text?, drawing: cli.FileOrDash?) -> Board {
   board.parse_drawing(contents.utf8_lossy()) catch e {
     problem = match e {
       :empty => "the drawing is empty"
-      :unknown_mark(line) => "line {line}: write . for a square and # for a hole"
-      :uneven(line) => "line {line}: this row isn't as long as the first"
+      :at_line(line, :unknown_mark) => "line {line}: write . for a square and # for a hole"
+      :at_line(line, :wrong_length) => "line {line}: this row isn't as long as the first"
     }
 
     fail BadInput { message: "{file.text()}: {problem}" }

@@ -183,6 +183,27 @@ pub fn Sketch.drawing(self) -> Text {
   text
 }
 
+// Returns the number of the first line that's badly drawn or unevenly spaced.
+pub fn first_line_at_fault(drawing: Str) -> Int? {
+  // Cut at its marks, a line falls into its indent, its gaps and what's left at its end.
+  lines = drawing.lines().map(line => line.replace("#", ".").split_text(".").map(part => "{part}"))
+  is_blank = drawing.lines().map(line => line.replace("\t", "").replace(" ", "") == "")
+  var rows = List<List<Text>>(), gaps = Set<Text>()
+  for at, parts in lines {
+    if is_blank[at] {
+      if not rows.is_empty() and is_blank[at..].has(false) { return at + 1 }
+      continue
+    }
+
+    if parts.join("").replace("\t", "").replace(" ", "") != "" { return at + 1 }
+    rows.push(parts)
+    gaps.extend(parts[1..parts.size - 1])
+    if parts.size != rows[0].size or parts[0] != rows[0][0] or gaps.size > 1 { return at + 1 }
+  }
+
+  none
+}
+
 pub fn column_name(x: Int) -> Text {
   "a b c d e f g h i j k l m n o p q r s t u v w x y z aa ab".split_text(" ")[x]
 }
