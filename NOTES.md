@@ -1,10 +1,6 @@
 # Notes
 
 ## Open questions about the spec
-- **Should a space in a drawing be a gap?** Spaces and blank lines are ignored, so that `. . #` can
-  be written. But three rows of `...` that are indented to make a slanted board are then read as a
-  plain 3x3, with no warning, and a route can land where a space was drawn. The alternative is to
-  refuse a drawing whose marks don't line up, or that has a blank line between its rows.
 - **Should there be a largest board?** The spec gives none, so work that's too large for the machine
   is tried anyway, and may be killed with no message. A limit, such as 10,000 by 10,000, would give
   a plain error, but would also refuse boards that a larger machine could manage.
@@ -29,6 +25,8 @@
 7. The piece and the board that are searched are just the ones that I wrote.
 8. Every count that I'm shown is exact.
 9. Every command finishes, given enough memory.
+10. A drawing is accepted exactly when it's well drawn and evenly spaced, and then the board has just
+    the squares that I drew.
 
 ## Other rules
 - A coordinate may be any integer from -(2^63 - 1) to 2^63 - 1. What's worked out from it is exact,
@@ -36,8 +34,12 @@
 - A coordinate or a side may have a plus sign, and any number may have leading zeros.
 - A jump that's given twice, or with its reverse, is listed once. `0,0` is allowed, and adds nothing.
 - A size of more than 2^48 squares is refused. Below that, only memory limits a board.
-- A drawing's rows must all be the same length. Spaces, tabs and blank lines in it are ignored, and
-  so is a byte order mark at its start.
+- A drawing's rows must all have as many marks as the first. Its spacing is compared character by
+  character, so a tab never matches spaces, and the first gap sets the pattern.
+- A line of only spaces and tabs is blank. Windows line ends are ignored, and so is a byte order mark
+  at the start of a drawing.
+- A refused drawing's line is counted from the top of the file, blank lines included. A blank line
+  between rows is itself at fault, even if the row after it is wrong too.
 - If an option is given twice, the last one counts.
 - Giving both `--size` and `--board` is an error, and so is starting or ending in a hole.
 - If a square is in another class, `route` gives the divisibility reason and doesn't blame the edges.

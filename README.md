@@ -47,7 +47,12 @@ most one jump along a row, and at most one that goes up.
 Squares are named as in chess, from a1 at the bottom left, and column aa follows z. The board is 8x8
 unless you give `--size WxH` or `--board FILE`. The file is a drawing with `.` for a square and `#`
 for a hole, and `-` reads it from standard input. A piece may leap over a hole, but can't land there.
-Spaces and blank lines are ignored, and leave no gap, so write `#` wherever there's no square.
+
+Write `#` wherever there's no square: even spacing, as in `. . .`, never makes a gap. A drawing whose
+spacing is uneven is refused, at the first line at fault. So every row needs the same indent, the
+same spaces and tabs (or none) have to stand between all neighboring marks, and no blank line may
+stand between two rows. Blank lines around the drawing, and spaces and tabs at the end of a line,
+are ignored.
 
 `route` finds a shortest route.
 
@@ -90,8 +95,9 @@ These are proved, for any piece and board.
 **Reading what you give it**
 - The piece's jumps are just those that its words stand for, each listed once. Words are refused
   only if one of them stands for no jump. The proof takes each name's leap from the program's table.
-- A drawn board has just the squares of its drawing, once spaces and blank lines are taken out. A
-  drawing is refused only if it's empty, has uneven rows or has an unknown mark.
+- A drawing is accepted exactly when it has rows of one length, made of `.` and `#` and evenly
+  spaced. Then the board has just the squares that were drawn. Otherwise, unless it's empty, the
+  line that's blamed is the first one at fault. The reason that's given for it is only tested.
 - A size, an offset and a square are read as written, and a square is written by its own name.
 
 **The endless board**

@@ -1,7 +1,7 @@
 // Finite boards, and their squares.
 import ./picture { is_letters, rank_of }
 import ./piece { Vector }
-import ./spacing { has_marks, is_spaced_like }
+import ./spacing { Spacing, has_marks, is_row, is_spaced_like }
 
 part proofs/board
 
@@ -87,12 +87,14 @@ pub fn Board.has(self, square: Square) -> Bool {
 
 // Lines are counted from 1, blank ones included.
 pub type BadDrawing = empty | at_line(line: Int, Fault)
-pub type Fault = unknown_mark | wrong_length
+pub type Fault = unknown_mark | wrong_length | uneven_spacing | blank_between_rows
 
 spec fn marks_of(line: [u8]) -> [u8] { line.filter(mark => mark != ' ' and mark != '\t') }
 
 // The marks of each line that has any, from the top down.
 spec fn drawn_rows(lines: [Str]) -> [[u8]] {
+  claim (result.size > 0) == any line in lines { has_marks(line) }
+
   last = lines.last() else return []
   above = drawn_rows(lines[..lines.size - 1])
   if marks_of(last).size == 0 { above } else { above + [marks_of(last)] }
@@ -125,8 +127,8 @@ spec fn is_faultless(lines: [Str], count: Int) -> Bool {
     and every at in 0..count { not is_out_of_place(lines, at) }
 }
 
-// Reads a line for each row, from the top down, with . for a square and # for a hole. Spaces and
-// blank lines are ignored.
+// Reads a line for each row, from the top down, with . for a square and # for a hole. Even spacing
+// is ignored, and so are blank lines before and after the rows.
 pub fn parse_drawing(text: Str) -> Board {
   claim terminates
   claim never panics
@@ -152,21 +154,30 @@ pub fn parse_drawing(text: Str) -> Board {
 
   var rows = List<List<Bool>>()
   lines = text.lines()
+  top = lines.find_where(line => is_row(line)) else fail BadDrawing.empty
+  bottom = lines.find_last_where(line => is_row(line)) else fail BadDrawing.empty
+  pattern = Spacing.of(lines[top])
   for index, line in lines {
     invariant is_faultless(lines, index) and rows.size == drawn_rows(lines[..index]).size
     invariant every y, row in rows { is_row_of(row, drawn_rows(lines[..index])[y]) }
 
     proof drawing_grows(lines, index + 1)
     row = parse_row(line) else fail BadDrawing.at_line(index + 1, :unknown_mark)
-    if row.is_empty() { continue }
-    if rows.first() is some(top) and top.size != row.size {
+    if row.is_empty() {
+      if top < index < bottom { fail BadDrawing.at_line(index + 1, :blank_between_rows) }
+      continue
+    }
+
+    if rows.first() is some(first) and first.size != row.size {
       fail BadDrawing.at_line(index + 1, :wrong_length)
     }
 
+    prove is_out_of_place(lines, index) == not is_spaced_like(line, lines[top])
+    if not pattern.fits(line) { fail BadDrawing.at_line(index + 1, :uneven_spacing) }
     rows.push(row)
   }
 
-  width = rows.first()?.size else fail BadDrawing.empty
+  width = rows[0].size
   proof {
     lines_fit_text(text)
     rows_fit_lines(lines)

@@ -12,7 +12,7 @@ expect parse_square(each("", "a", "1", "a0", "a-1", "a1b", "A1", "é1", "zzzzzzz
 test "a printed square reads back" (square: Square) { expect parse_square("{square}") == square }
 
 test "a drawing has its top row first" {
-  board = parse_drawing(each("#..\n..#", "\n# . .\r\n\r\n . .\t#\r\n"))
+  board = parse_drawing(each("#..\n..#", "\n # . .\r\n . . #\t\r\n\r\n"))
   expect board.size == Dimensions { width: 3, height: 2 }
   expect board.has(Square { x: 0, y: 0 }) and board.has(Square { x: 2, y: 1 })
   expect not board.has(Square { x: 0, y: 1 }) and not board.has(Square { x: 2, y: 0 })
@@ -20,8 +20,14 @@ test "a drawing has its top row first" {
 }
 
 expect parse_drawing(each("", " \n\n")) fails :empty
-expect parse_drawing("..\n\n.x") fails :at_line(3, :unknown_mark)
+expect parse_drawing("\n..\n.x") fails :at_line(3, :unknown_mark)
 expect parse_drawing("..\n...") fails :at_line(2, :wrong_length)
+expect parse_drawing("..\n\n.x") fails :at_line(2, :blank_between_rows)
+expect parse_drawing("\n# . .\r\n\r\n . .\t#\r\n") fails :at_line(3, :blank_between_rows)
+
+expect parse_drawing(
+  each(". .\n.\t.", ". .\n..", "..\n. .", " .\n\t.", ".\n .", " .\n.")
+) fails :at_line(2, :uneven_spacing)
 
 table Space | bytes: Str {
   nothing   | ""
@@ -41,9 +47,12 @@ fn Style.apply(self, plain: Str) -> Text {
   blank + rows.map(row => "{@indent.bytes}{row}{blank}").join("") + blank
 }
 
-test "a drawn board has just the squares of its drawing, however it's spaced" (sketch: Sketch) {
+test "an evenly spaced drawing has just the squares that were drawn" (
+  sketch: Sketch,
+  style: Style,
+) {
   plain = sketch.drawing()
-  spaced = "\u{feff}\n" + plain.replace(".", " .").replace("#", "#\t").replace("\n", "\r\n \n")
+  spaced = "\u{feff}" + style.apply(plain)
   (width, height) = sketch.shape.sides()
   squares = sketch.squares()
   for text in [plain[..], plain.trim_end(), spaced[..]] {

@@ -79,6 +79,16 @@ fn read_dimensions(text: Str) -> Dimensions {
   }
 }
 
+fn fault_text(fault: board.Fault) -> Text {
+  advice = "write # where there's no square"
+  match fault {
+    :unknown_mark => "write . for a square and # for a hole"
+    :wrong_length => "this row isn't as long as the first: {advice}"
+    :uneven_spacing => "the spacing is uneven: {advice}"
+    :blank_between_rows => "a blank line can't stand between rows: {advice}"
+  }
+}
+
 fn read_board(size: Text?, drawing: cli.FileOrDash?) -> Board {
   file = drawing else return Board.rectangle(read_dimensions(size else "8x8"))
   if size is not none {
@@ -90,8 +100,7 @@ fn read_board(size: Text?, drawing: cli.FileOrDash?) -> Board {
   board.parse_drawing(contents.utf8_lossy()) catch e {
     problem = match e {
       :empty => "the drawing is empty"
-      :at_line(line, :unknown_mark) => "line {line}: write . for a square and # for a hole"
-      :at_line(line, :wrong_length) => "line {line}: this row isn't as long as the first"
+      :at_line(line, fault) => "line {line}: {fault_text(fault)}"
     }
 
     fail BadInput { message: "{file.text()}: {problem}" }

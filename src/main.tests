@@ -204,6 +204,7 @@ test "a board that can't be read is refused" with scenarios {
     route = "route wazir --from a1 --to a1 --board"
     expect_refusal("{route} missing", "no such file")
     expect_refusal("{route} ragged", "ragged: line 2: this row isn't as long as the first")
+    expect_refusal("{route} ragged", "write # where there's no square")
     expect_refusal("{route} typo", "typo: line 1: write . for a square")
     expect_refusal("{route} empty", "empty: the drawing is empty")
     expect_refusal("{route} wall --size 3x3", "not both")

@@ -26,3 +26,42 @@ spec fn is_spaced_by(row: [u8], indent: [u8], gap: [u8]?) -> Bool {
 pub spec fn is_spaced_like(row: [u8], top: [u8]) -> Bool {
   is_spaced_by(row, indent_of(top), gap_after(top, indent_of(top).size))
 }
+
+pub fn is_row(line: [u8]) -> Bool {
+  claim result == has_marks(line)
+
+  line.skip(0, spaces) < line.size
+}
+
+// The pattern that the top row sets. It has no gap if that row has only one mark.
+pub type Spacing { indent: [u8], gap: [u8]? }
+
+pub fn Spacing.of(top: [u8]) -> Spacing {
+  require is_row(top)
+  claim result.indent == indent_of(top) and result.gap == gap_after(top, indent_of(top).size)
+
+  first = top.skip(0, spaces)
+  second = top.skip(first + 1, spaces)
+  Spacing {
+    indent: top[..first],
+    gap: if second < top.size { top[first + 1..second] } else { none },
+  }
+}
+
+pub fn Spacing.fits(self, row: [u8]) -> Bool {
+  claim result == is_spaced_by(row, @indent, @gap)
+
+  var mark = row.skip(0, spaces)
+  if row[..mark] != @indent { return false }
+  while mark < row.size {
+    invariant mark == row.size or not spaces.has(row[mark])
+    invariant every at in 0..mark { gap_after(row, at) is none or gap_after(row, at) == @gap }
+    decreases row.size - mark
+
+    next = row.skip(mark + 1, spaces)
+    if next < row.size and row[mark + 1..next] != @gap { return false }
+    mark = next
+  }
+
+  true
+}
