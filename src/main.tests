@@ -70,16 +70,30 @@ test "describe a piece that can't move" with scenarios {
         Basis:      none
         Reaches:    the squares where y is 0 and x is 0
         Classes:    infinitely many
-        Extra jump: no one jump is enough, since the piece can't move
+        Extra jump: 0:1 would join all the classes; no one vector would, since the piece can't move
         """,
     )
   )
 }
 
-test "describe says why it suggests no jump" with scenarios {
+test "describe suggests a leap where no one vector is enough" with scenarios {
+  with_tool(
+    () => expect_answer(
+      "describe dabbaba",
+      """
+        Jumps:      0,2 2,0 (and in reverse)
+        Basis:      2,0 0,2
+        Reaches:    the squares where y is a multiple of 2 and x is a multiple of 2
+        Classes:    4
+        Extra jump: 0:1 would join all the classes; no one vector would, since every coordinate is a multiple of 2
+        """,
+    )
+  )
+}
+
+test "describe suggests no jump where none is needed" with scenarios {
   with_tool(() => {
     expect run_command("describe knight").stdout.ends_with("Extra jump: none is needed\n")
-    expect run_command("describe dabbaba").stdout.ends_with("coordinate is a multiple of 2\n")
   })
 }
 
