@@ -11,6 +11,14 @@ part proofs/joining
 // If it's impossible, that's because every coordinate of every jump is a multiple of the factor.
 pub type Suggestion = not_needed | add(Vector) | impossible(factor: Integer)
 
+// The vectors that a piece gains by following the suggestion.
+spec fn Suggestion.vectors(self) -> [Vector] {
+  match self {
+    :not_needed | :impossible(_) => []
+    :add(extra) => [extra]
+  }
+}
+
 pub spec fn reaches_everything(jumps: [Vector]) -> Bool {
   every target: Point { can_reach(jumps, target) }
 }
@@ -27,7 +35,7 @@ pub fn suggest(jumps: [Vector]) -> Suggestion {
   claim terminates
   claim never panics except ["deep recursion"]
   claim (result is :not_needed) == reaches_everything(jumps)
-  claim if result is :add(extra) { reaches_everything(jumps + [extra]) }
+  claim reaches_everything(jumps + result.vectors())
   claim if result is :add(extra) { none_joins_below(jumps, squared_length(extra)) }
   claim if result is :impossible(_) {
     every extra: Vector { not reaches_everything(jumps + [extra]) }

@@ -1,6 +1,7 @@
 // These tests run the real main on a simulated machine.
 import server/scenarios { CommandResult, run_command }
 import ./model { Sketch, square_name }
+import ./reader
 
 fn with_tool(scene: fn()) {
   files = [
@@ -94,6 +95,16 @@ test "describe suggests a leap where no one vector is enough" with scenarios {
 test "describe suggests no jump where none is needed" with scenarios {
   with_tool(() => {
     expect run_command("describe knight").stdout.ends_with("Extra jump: none is needed\n")
+  })
+}
+
+test "a piece that is given its extra jump has one class" (words: model.Words) with scenarios {
+  with_tool(() => {
+    command = "describe {model.spelled(words).join(" ")}"
+    said = reader.blanks(run_command(command).stdout, "_\nClasses:    _\nExtra jump: _ _")
+    if said[1] != "1" {
+      expect run_command("{command} {said[2]}").stdout.contains("\nClasses:    1\n")
+    }
   })
 }
 
