@@ -6,9 +6,6 @@
   a plain error, but would also refuse boards that a larger machine could manage.
 - **Does a jump include its mirror images?** The spec only calls jumps reversible. So `1,2` is that
   vector and its reverse, and nothing more. `1:2` is the chess convention, with all eight directions.
-- **What counts as "one extra jump"?** Taken as one vector and its reverse. So the dabbaba (`0:2`)
-  gets no suggestion, although `0:1`, which is two vectors, would join its classes. The help calls
-  `0:1` a JUMP too, but if it counted as one here, every piece would have a suggestion.
 - **How is a board supplied?** Taken as either a size or a drawing, which may have holes. The rim of
   a hole counts as an edge.
 - **Cut off from where?** Taken as relative to a starting square: a square is cut off if the piece
@@ -21,7 +18,8 @@
 3. Two squares have the same color exactly when the piece can get from one to the other.
 4. Every route uses only my piece's jumps, and lands only on squares of my board.
 5. No route is shorter than the one that I'm given, and I'm told there's none only if there's none.
-6. A suggested jump really joins all the classes, and I get one whenever one exists.
+6. Every piece with more than one class is given an extra jump that really joins them all, and it's
+   a single vector whenever one would do.
 7. The piece and the board that are searched are just the ones that I wrote.
 8. Every count that I'm shown is exact.
 9. Every command finishes, given enough memory.

@@ -26,6 +26,9 @@ most one jump along a row, and at most one that goes up.
     Classes:    2
     Extra jump: 1,0 would join all the classes
 
+The extra jump is a single vector whenever one would do. Otherwise, as for the dabbaba, it's the leap
+`0:1`, and `describe` says why no one vector is enough.
+
 `reach` asks about one square, by its offset from the piece.
 
     $ leaper reach alfil --to 2,0
@@ -109,8 +112,9 @@ These are proved, for any piece and board.
   in a picture gets letters of its own.
 - The number of classes is exact, and so is the number that a picture shows. It's infinite just when
   it's said to be.
-- A suggested jump lets the piece reach every square, and no shorter one would. If there's no
-  suggestion, either the piece does already, or no one jump would be enough.
+- A piece gets an extra jump unless it reaches every square already, and with that jump it does. If
+  it's a vector, no shorter one would do. It's a leap only if no one vector would do, and then the
+  reason is true of every jump.
 
 **A finite board**
 - A route uses only the piece's jumps, lands only on the board, and is as short as any other. None
@@ -128,9 +132,10 @@ The proofs stop at the values that are put into words and pictures. These are on
 - That `describe`, `colors` and `map` put your piece and board to the proved code, and show all of
   its answer, such as each condition under "Reaches". For `reach` and `route`, it's proved of the
   yes or no, the reason for a no, and the route.
-- The wording: how a reason, a "Reaches" line, a basis, a route or a total is written, and that each
-  value, letter and mark is put in its right place. The tests read the text back for generated
-  pieces and boards, and check it against slow models that share none of the program's logic.
+- The wording: how a reason, a "Reaches" line, a basis, an extra jump, a route or a total is
+  written, and that each value, letter and mark is put in its right place. The tests read the text
+  back for generated pieces and boards, and check it against slow models that share none of the
+  program's logic.
 - That each name in the table is the well-known leaper.
 - That each command is handed the right options, and its exit code and error messages.
 - The order of the jumps, of the letters and of the squares that are cut off, and the paints.

@@ -8,14 +8,22 @@ import ./reach { Leg, Point, can_reach, point }
 
 part proofs/joining
 
-// If it's impossible, that's because every coordinate of every jump is a multiple of the factor.
-pub type Suggestion = not_needed | add(Vector) | impossible(factor: Integer)
+// This leap reaches every square by itself, so it joins the classes of any piece.
+const wazir = Vector { x: 0, y: 1 }
+
+pub type Suggestion =
+  | not_needed
+  | add(Vector)
+  // Add the leap in all eight directions. No one vector would do, because every coordinate of every
+  // jump is a multiple of the factor.
+  | add_leap(leap: Vector, factor: Integer)
 
 // The vectors that a piece gains by following the suggestion.
 spec fn Suggestion.vectors(self) -> [Vector] {
   match self {
-    :not_needed | :impossible(_) => []
+    :not_needed => []
     :add(extra) => [extra]
+    :add_leap(leap, _) => piece.mirror_images(leap)
   }
 }
 
@@ -37,16 +45,16 @@ pub fn suggest(jumps: [Vector]) -> Suggestion {
   claim (result is :not_needed) == reaches_everything(jumps)
   claim reaches_everything(jumps + result.vectors())
   claim if result is :add(extra) { none_joins_below(jumps, squared_length(extra)) }
-  claim if result is :impossible(_) {
+  claim if result is :add_leap(_, _) {
     every extra: Vector { not reaches_everything(jumps + [extra]) }
   }
 
-  claim if result is :impossible(factor) {
+  claim if result is :add_leap(_, factor) {
     every jump in jumps { is_on_grid(point(jump.x, jump.y), factor.value()) }
   }
 
   // Every number is a multiple of 1, so that would be no reason.
-  claim if result is :impossible(factor) { magnitude(factor.value()) != 1 }
+  claim if result is :add_leap(_, factor) { magnitude(factor.value()) != 1 }
 
   lattice = Lattice.of(jumps)
   if is_whole_board(lattice) { return :not_needed }
@@ -63,9 +71,10 @@ pub fn suggest(jumps: [Vector]) -> Suggestion {
         common.b_part.value() * slope.b_part.value(),
       )
       coarse_grid_cannot_be_joined(jumps, common.gcd.value())
+      wazir_joins(jumps)
     }
 
-    return :impossible(common.gcd)
+    return :add_leap(wazir, common.gcd)
   }
 
   if not lattice.period.is_zero() {

@@ -6,8 +6,8 @@ fn suggestion_for(words: [Text]) -> Suggestion { suggest(piece.parse_jumps(words
 test "well-known pieces" {
   expect suggestion_for(["knight"]) == :not_needed
   expect suggestion_for(["camel"]) == :add(Vector { x: 1, y: 0 })
-  expect suggestion_for(["alfil"]) == :impossible(whole(2))
-  expect suggestion_for(["0,0"]) == :impossible(whole(0))
+  expect suggestion_for(["alfil"]) == :add_leap(Vector { x: 0, y: 1 }, whole(2))
+  expect suggestion_for(["0,0"]) == :add_leap(Vector { x: 0, y: 1 }, whole(0))
 }
 
 test "a piece on a line may need a long jump" {
@@ -32,7 +32,8 @@ test "the suggestion is a shortest jump that works" (pairs: SmallPiece) {
   working = model.nearby_squares().filter(extra => spans_board(jumps + [extra]))
   match suggest(jumps) {
     :not_needed => expect spans_board(jumps)
-    :impossible(_) => expect working.is_empty()
+    :add_leap(leap, _) =>
+      expect working.is_empty() and spans_board(jumps + model.leaps(leap.x, leap.y))
     :add(extra) => {
       expect not spans_board(jumps) and working.has(extra)
       expect working.all(other => squared_length(extra) <= squared_length(other))

@@ -107,7 +107,7 @@ pub fn jumps_of(words: [Word]) -> List<Vector> {
   })
 }
 
-fn leaps(m: Int, n: Int) -> List<Vector> {
+pub fn leaps(m: Int, n: Int) -> List<Vector> {
   wanted = [m.abs(), n.abs()].sorted()
   nearby_squares().filter(jump => jump.y >= 0 and [jump.x.abs(), jump.y].sorted() == wanted)
 }

@@ -131,7 +131,7 @@ fn parse_word(word: Str) -> List<Vector>? {
 }
 
 // With their reverses, these are all eight ways to turn and mirror a leap.
-fn mirror_images(leap: Vector) -> List<Vector> {
+pub fn mirror_images(leap: Vector) -> List<Vector> {
   claim every jump: Vector { allows(result, jump) == is_leap(jump, leap.x, leap.y) }
 
   Vector { x, y } = leap

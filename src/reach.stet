@@ -59,7 +59,7 @@ pub proof fn reach_splits(jumps: [Vector], jump: Vector, target: Point) {
   }
 }
 
-proof fn start_is_reached(jumps: [Vector]) {
+pub proof fn start_is_reached(jumps: [Vector]) {
   claim can_reach(jumps, point(0, 0))
 
   if jumps.last() is some(last) {

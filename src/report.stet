@@ -51,9 +51,13 @@ fn suggestion_text(jumps: [Vector]) -> Text {
   match joining.suggest(jumps) {
     :not_needed => "none is needed"
     :add(extra) => "{extra} would join all the classes"
-    :impossible(factor) if factor.is_zero() => "no one jump is enough, since the piece can't move"
-    :impossible(factor) => "no one jump is enough, since every coordinate is a multiple of {factor}"
+    :add_leap(leap, factor) => "{leap.x}:{leap.y} would join all the classes; no one vector would, since {factor_text(factor)}"
   }
+}
+
+fn factor_text(factor: Integer) -> Text {
+  if factor.is_zero() { return "the piece can't move" }
+  "every coordinate is a multiple of {factor}"
 }
 
 fn reach_text(lattice: Lattice) -> Text {

@@ -45,12 +45,13 @@ fn expect_true_class_count(text: Str, piece: [Far]) {
 fn expect_true_suggestion(text: Str, piece: [Far]) {
   one = Nat.from_u64(1)
   common = factors(piece).coordinate
+  leap = "0:1 would join all the classes; no one vector would"
   if factors(piece).area == one {
     expect text == "none is needed"
   } else if common.is_zero() {
-    expect text == "no one jump is enough, since the piece can't move"
+    expect text == "{leap}, since the piece can't move"
   } else if common != one {
-    expect text == "no one jump is enough, since every coordinate is a multiple of {common}"
+    expect text == "{leap}, since every coordinate is a multiple of {common}"
   } else {
     extra = reader.vectors(blanks(text, "_ would join all the classes")[0])
     expect extra.size == 1 and factors(piece + extra).area == one

@@ -78,6 +78,21 @@ proof fn determinant_is_on_grid(a: Point, b: Point, spacing: Int) {
   }
 }
 
+// The piece goes up to the target's row, and then along it.
+proof fn wazir_joins(jumps: [Vector]) {
+  claim reaches_everything(jumps + piece.mirror_images(wazir))
+
+  spec (up, down, right) = (Vector { x: 0, y: 1 }, Vector { x: 0, y: -1 }, Vector { x: 1, y: 0 })
+  prove jumps + piece.mirror_images(wazir) == jumps + [up] + [down] + [right] + [right]
+  reach.start_is_reached(jumps)
+  prove every target: Point { can_reach(jumps + [up] + [down] + [right] + [right], target) } by {
+    reach.reach_extends(jumps, up, point(0, 0), target.y)
+    reach.reach_extends(jumps + [up], down, point(0, target.y), 0)
+    reach.reach_extends(jumps + [up] + [down], right, point(0, target.y), target.x)
+    reach.reach_extends(jumps + [up] + [down] + [right], right, target, 0)
+  }
+}
+
 // Two vectors whose determinant is 1 reach every square, by Cramer's rule.
 proof fn unit_area_joins(jumps: [Vector], lattice: Lattice, extra: Vector) {
   spec (shift, rise) = (lattice.shift.value(), lattice.rise.value())
