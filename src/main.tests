@@ -303,6 +303,27 @@ test "map widens its columns for long routes" with scenarios {
   })
 }
 
+test "a picture of more than 25,000,000 squares is refused" with scenarios {
+  with_tool(() => {
+    expect_refusal("map wazir --size 281474976710657x1 --from a1", "25,000,000")
+    expect_refusal("map knight --size 100000x100000 --from a1", "25,000,000")
+    expect_refusal("colors camel --size 25000001x1", "25,000,000")
+    expect_refusal("colors camel --size 99999999999999999999x1", "25,000,000")
+  })
+}
+
+test "no size hides a mistyped jump or square" with scenarios {
+  size = each("100000x100000", "100000000x100000000", "99999999999999999999x1")
+  with_tool(() => {
+    expect_refusal("colors rook --size {size}", "\"rook\" isn't a jump")
+    expect_refusal("map rook --size {size} --from a1", "\"rook\" isn't a jump")
+    expect_refusal("map knight --size {size} --from A1", "\"A1\" isn't a square")
+    expect_refusal("route rook --size {size} --from a1 --to b3", "\"rook\" isn't a jump")
+    expect_refusal("route knight --size {size} --from a1 --to 3b", "\"3b\" isn't a square")
+    expect_refusal("map knight --size 100000x100000 --from a100001", "a100001 isn't on the board")
+  })
+}
+
 fn result_of(answer: Answer) -> CommandResult {
   CommandResult { exit_code: if answer.is_negative { 1 } else { 0 }, stdout: answer.text }
 }
