@@ -1,5 +1,8 @@
 // Draws a rectangle of squares as text.
 
+// Everything that's drawn is held in memory, so a picture may have no more squares than this.
+pub const max_squares = 25_000_000
+
 // A square's label, and its background in a terminal's palette of 256 colors.
 pub data Cell { label: Text, background: u8? = none }
 
@@ -31,6 +34,8 @@ pub fn draw(
   label_size: Int,
   cell_at: fn(Size, Size) -> Cell,
 ) -> Text {
+  proved require columns.size * rows.size <= max_squares
+
   margin = longest(rows)
   width = max(longest(columns), label_size)
   var text = ""

@@ -120,6 +120,7 @@ fn term_text(factor: Integer, name: Str) -> Text {
 // Draws the part of the endless board that has 0,0 at its bottom left, with a letter for each
 // class.
 pub fn colors(jumps: [Vector], size: Dimensions, is_painted: Bool) -> Answer {
+  proved require size.width * size.height <= picture.max_squares
   claim terminates
   claim never panics except ["deep recursion"]
 
@@ -204,6 +205,7 @@ fn squares_text(squares: [Square]) -> Text {
 // Draws the fewest jumps to each square of the board, and lists the squares that are cut off.
 pub fn map(jumps: [Vector], board: Board, start: Square) -> Answer {
   require board.has(start)
+  proved require board.size.width * board.size.height <= picture.max_squares
   claim terminates
   claim never panics except ["deep recursion"]
 
