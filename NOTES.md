@@ -1,9 +1,6 @@
 # Notes
 
 ## Open questions about the spec
-- **Should there be a largest board?** The spec gives none, so work that's too large for the machine
-  is tried anyway, and may be killed with no message. A limit, such as 10,000 by 10,000, would give
-  a plain error, but would also refuse boards that a larger machine could manage.
 - **Does a jump include its mirror images?** The spec only calls jumps reversible. So `1,2` is that
   vector and its reverse, and nothing more. `1:2` is the chess convention, with all eight directions.
 - **How is a board supplied?** Taken as either a size or a drawing, which may have holes. The rim of
@@ -31,7 +28,11 @@
   however large it gets.
 - A coordinate or a side may have a plus sign, and any number may have leading zeros.
 - A jump that's given twice, or with its reverse, is listed once. `0,0` is allowed, and adds nothing.
-- A size of more than 2^48 squares is refused. Below that, only memory limits a board.
+- `route` refuses a size of more than 2^48 squares. Below that, only memory limits its board.
+- If several things are wrong, a mistyped jump is reported first, and then a mistyped square, a size
+  or a drawing that can't be read, a square that's off the board, and a picture that's too large.
+- A size of more than 2^48 squares counts as one that can't be read. For `map` and `colors`, that
+  message gives their own limit of 25,000,000.
 - A drawing's rows must all have as many marks as the first. Its spacing is compared character by
   character, so a tab never matches spaces, and the first gap sets the pattern.
 - A line of only spaces and tabs is blank. Windows line ends are ignored, and so is a byte order mark

@@ -82,15 +82,16 @@ endless board, but that the edges or holes cut off.
 
 The exit code is 1 if `reach` or `route` finds no way, 2 for bad input, and 3 if output was lost.
 
-`map` and `colors` keep the whole board in memory: a knight's map of 10,000 by 10,000 squares takes
-about 2 GB and 13 seconds. `route` stops searching when it arrives, so a short route is quick even
-on 100,000 by 100,000. It keeps each row that it visits from column a onward, so a long search, or
-squares that are millions from a1, can still take gigabytes.
+`map` and `colors` refuse a picture of more than 25,000,000 squares, holes included. They keep it all
+in memory: a knight's map of 5000x5000 takes about 500 MB and 4 seconds, and a very thin picture, or
+one with millions of classes, can take 4 GB. `route` stops searching when it arrives, so a short
+route is quick even on 100,000 by 100,000. It keeps each row that it visits from column a onward, so
+a long search, or squares that are millions from a1, can still take gigabytes.
 
-Work that's too large for the machine isn't refused beforehand. Under a limit such as `ulimit -v`,
-`leaper` says that it ran out of memory, and exits with 102. With no limit, it can fill the
-machine's memory and be killed by the system, with no message (a shell shows 137). So set a limit
-before you try a huge board.
+A route that's too much for the machine isn't refused beforehand, and nor is a drawing's file,
+however long it is. Under a limit such as `ulimit -v`, `leaper` says that it ran out of memory, and
+exits with 102. With no limit, it can fill the machine's memory and be killed by the system, with no
+message (a shell shows 137). So set a limit before you try a huge board.
 
 ## What's proved, and what's only tested
 These are proved, for any piece and board.
@@ -124,6 +125,7 @@ These are proved, for any piece and board.
   are cut off, agree with those.
 
 **Finishing**
+- `map` and `colors` never start on a picture of more than 25,000,000 squares.
 - Working out an answer comes to an end, including the search for an extra jump, and no overflow or
   bad index can crash it. That doesn't say how long it takes, or that there's enough memory or
   stack.
@@ -139,7 +141,9 @@ The proofs stop at the values that are put into words and pictures. These are on
 - That each name in the table is the well-known leaper.
 - That each command is handed the right options, and its exit code and error messages.
 - The order of the jumps, of the letters and of the squares that are cut off, and the paints.
-- That a short route doesn't search the rest of the board, and that a map with an impossibly long
+- That a short route doesn't search the rest of the board, and that one along an impossibly long
   row exits with 102.
+- That a picture of just 25,000,000 squares is drawn, and that no size hides a mistyped jump or
+  square.
 
 Filling the machine's memory has only been tried by hand.

@@ -4,6 +4,7 @@ import io
 import system
 import terminal
 import ./board { Board, Dimensions, Square }
+import ./picture
 import ./piece { Leaper, Vector }
 import ./report { Answer }
 
@@ -73,9 +74,23 @@ fn read_offset(text: Str) -> Vector {
     else fail BadInput { message: "\"{text}\" isn't an offset: write X,Y in 64-bit integers" }
 }
 
-fn read_dimensions(text: Str) -> Dimensions {
+// A command's limit is only for the message, which shouldn't offer a size that it would refuse.
+fn read_dimensions(text: Str, limit: Str) -> Dimensions {
   board.parse_dimensions(text) else fail BadInput {
-    message: "\"{text}\" isn't a size: write WxH, such as 8x8, with 1 to 2^48 squares in all",
+    message: "\"{text}\" isn't a size: write WxH, such as 8x8, with 1 to {limit} squares in all",
+  }
+}
+
+const board_limit = "2^48"
+const picture_limit = picture.max_squares.with_commas()
+
+fn check_picture(size: Dimensions) {
+  claim succeeds == (size.width * size.height <= 25_000_000)
+
+  if size.width * size.height > picture.max_squares {
+    fail BadInput {
+      message: "{size.width}x{size.height} is too large to draw: the most is {picture_limit} squares",
+    }
   }
 }
 
@@ -89,8 +104,8 @@ fn fault_text(fault: board.Fault) -> Text {
   }
 }
 
-fn read_board(size: Text?, drawing: cli.FileOrDash?) -> Board {
-  file = drawing else return Board.rectangle(read_dimensions(size else "8x8"))
+fn read_board(size: Text?, drawing: cli.FileOrDash?, limit: Str) -> Board {
+  file = drawing else return Board.rectangle(read_dimensions(size else "8x8", limit))
   if size is not none {
     fail BadInput { message: "give --size or --board, and not both" }
   }
@@ -107,11 +122,13 @@ fn read_board(size: Text?, drawing: cli.FileOrDash?) -> Board {
   }
 }
 
-fn read_square(text: Str, on: Board) -> Square {
-  square = board.parse_square(text)
+fn read_square(text: Str) -> Square {
+  board.parse_square(text)
     else fail BadInput { message: "\"{text}\" isn't a square: write one such as a1" }
+}
+
+fn check_square(square: Square, on: Board) {
   if not on.has(square) { fail BadInput { message: "{square} isn't on the board" } }
-  square
 }
 
 fn should_paint(when: When) -> Bool {
@@ -122,26 +139,32 @@ fn should_paint(when: When) -> Bool {
   }
 }
 
+// Jumps and squares are read first, so that no size can hide a typo in them.
 fn run(command: Command) -> Answer {
   claim never panics except ["deep recursion"]
 
   match command {
     :describe(words) => report.describe(read_jumps(words))
     :reach(words, options) => report.reach(read_jumps(words), read_offset(options.to))
-    :colors(words, options) =>
-      report.colors(read_jumps(words), read_dimensions(options.size), should_paint(options.color))
+    :colors(words, options) => {
+      jumps = read_jumps(words)
+      size = read_dimensions(options.size, picture_limit)
+      check_picture(size)
+      report.colors(jumps, size, should_paint(options.color))
+    }
     :map(words, options) => {
-      on = read_board(options.size, options.board)
-      report.map(read_jumps(words), on, read_square(options.from, on))
+      (jumps, start) = (read_jumps(words), read_square(options.from))
+      on = read_board(options.size, options.board, picture_limit)
+      check_square(start, on)
+      check_picture(on.size)
+      report.map(jumps, on, start)
     }
     :route(words, options) => {
-      on = read_board(options.size, options.board)
-      report.route(
-        read_jumps(words),
-        on,
-        read_square(options.from, on),
-        read_square(options.to, on),
-      )
+      (jumps, start, end) = (read_jumps(words), read_square(options.from), read_square(options.to))
+      on = read_board(options.size, options.board, board_limit)
+      check_square(start, on)
+      check_square(end, on)
+      report.route(jumps, on, start, end)
     }
   }
 }

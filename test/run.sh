@@ -77,5 +77,26 @@ printed 'a2 can never be reached from a1, on any board'
 leaper 0 route knight --size $vast --from a1 --to b2
 printed '4 jumps: a1 b3 c5 d3 b2'
 
-# A map does need the whole board. No machine has room for even one row of this one.
-leaper 102 map wazir --size 281474976710656x1 --from a1
+# A route keeps a row from column a onward. No machine has room for this one.
+leaper 102 route wazir --size 281474976710656x1 --from ayuvzowtnyn1 --to ayuvzowtnym1
+
+# A picture may have 25,000,000 squares, and no more.
+leaper 0 map knight --size 5000x5000 --from a1
+printed 'Reached from a1: 25,000,000 squares'
+leaper 0 colors alfil --size 5000x5000
+printed 'Classes: 8 (8 shown)'
+
+is_too_large() {
+  leaper 2 "$@"
+  [ ! -s out ] && grep -qF 25,000,000 err || { echo "$*: $(cat err)"; exit 1; }
+}
+
+is_too_large map wazir --size 281474976710656x1 --from a1
+is_too_large map knight --size 5000x5001 --from a1
+is_too_large colors alfil --size 5001x5000
+
+# Holes count toward that, but a route draws no picture.
+yes "..$(printf '%4998s' '' | tr ' ' '#')" | head -n 5001 > holes.txt
+is_too_large map wazir --board holes.txt --from a1
+leaper 0 route wazir --board holes.txt --from a1 --to b1
+printed '1 jump: a1 b1'
