@@ -1,13 +1,5 @@
 # Notes
 
-## Open questions about the spec
-- **Does a jump include its mirror images?** The spec only calls jumps reversible. So `1,2` is that
-  vector and its reverse, and nothing more. `1:2` is the chess convention, with all eight directions.
-- **How is a board supplied?** Taken as either a size or a drawing, which may have holes. The rim of
-  a hole counts as an edge.
-- **Cut off from where?** Taken as relative to a starting square: a square is cut off if the piece
-  could reach it from there on the endless board, but can't on this one.
-
 ## Rules that must always hold
 1. If I'm told that a square can never be reached, I get a divisibility reason that is true of every
    jump and false of that square. Any other square really can be reached.
@@ -24,6 +16,10 @@
     the squares that I drew.
 
 ## Other rules
+- `1,2` is one vector and its reverse, with no mirror images. `1:2` is all eight directions.
+- A board is a size or a drawing, which may have holes. The rim of a hole counts as an edge.
+- A square is cut off relative to a start: the piece could reach it from there on the endless board,
+  but can't on this one.
 - A coordinate may be any integer from -(2^63 - 1) to 2^63 - 1. What's worked out from it is exact,
   however large it gets.
 - A coordinate or a side may have a plus sign, and any number may have leading zeros.
