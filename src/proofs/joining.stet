@@ -83,6 +83,8 @@ proof fn wazir_joins(jumps: [Vector]) {
   claim reaches_everything(jumps + piece.mirror_images(wazir))
 
   spec (up, down, right) = (Vector { x: 0, y: 1 }, Vector { x: 0, y: -1 }, Vector { x: 1, y: 0 })
+
+  // Two of the mirror images are the same vector.
   prove jumps + piece.mirror_images(wazir) == jumps + [up] + [down] + [right] + [right]
   reach.start_is_reached(jumps)
   prove every target: Point { can_reach(jumps + [up] + [down] + [right] + [right], target) } by {
