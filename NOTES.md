@@ -12,8 +12,8 @@
 7. The piece and the board that are searched are just the ones that I wrote.
 8. Every count that I'm shown is exact.
 9. Every command finishes, given enough memory.
-10. A drawing is accepted exactly when it's well drawn and evenly spaced, and then the board has just
-    the squares that I drew.
+10. A drawing is accepted exactly when it's well drawn and evenly spaced, and then the board has
+    just the squares that I drew.
 
 ## Other rules
 - `1,2` is one vector and its reverse, with no mirror images. `1:2` is all eight directions.
@@ -23,7 +23,8 @@
 - A coordinate may be any integer from -(2^63 - 1) to 2^63 - 1. What's worked out from it is exact,
   however large it gets.
 - A coordinate or a side may have a plus sign, and any number may have leading zeros.
-- A jump that's given twice, or with its reverse, is listed once. `0,0` is allowed, and adds nothing.
+- A jump that's given twice, or with its reverse, is listed once. `0,0` is allowed, and adds
+  nothing.
 - `route` refuses a size of more than 2^48 squares. Below that, only memory limits its board.
 - If several things are wrong, a mistyped jump is reported first, and then a mistyped square, a size
   or a drawing that can't be read, a square that's off the board, and a picture that's too large.
@@ -31,13 +32,14 @@
   message gives their own limit of 25,000,000.
 - A drawing's rows must all have as many marks as the first. Its spacing is compared character by
   character, so a tab never matches spaces, and the first gap sets the pattern.
-- A line of only spaces and tabs is blank. Windows line ends are ignored, and so is a byte order mark
-  at the start of a drawing.
+- A line of only spaces and tabs is blank. Windows line ends are ignored, and so is a byte order
+  mark at the start of a drawing.
 - A refused drawing's line is counted from the top of the file, blank lines included. A blank line
   between rows is itself at fault, even if the row after it is wrong too.
 - If an option is given twice, the last one counts.
 - Giving both `--size` and `--board` is an error, and so is starting or ending in a hole.
-- If a square is in another class, `route` gives the divisibility reason and doesn't blame the edges.
+- If a square is in another class, `route` gives the divisibility reason and doesn't blame the
+  edges.
 - Where routes tie, the one that's printed depends on the order of the jumps.
 - `colors` letters the classes in the order that they appear, by rows from 0,0. Its paints repeat
   after twelve classes, but its letters never do.

@@ -26,8 +26,8 @@ most one jump along a row, and at most one that goes up.
     Classes:    2
     Extra jump: 1,0 would join all the classes
 
-The extra jump is a single vector whenever one would do. Otherwise, as for the dabbaba, it's the leap
-`0:1`, and `describe` says why no one vector is enough.
+The extra jump is a single vector whenever one would do. Otherwise, as for the dabbaba, it's the
+leap `0:1`, and `describe` says why no one vector is enough.
 
 `reach` asks about one square, by its offset from the piece.
 
@@ -49,13 +49,14 @@ The extra jump is a single vector whenever one would do. Otherwise, as for the d
 ## A finite board
 Squares are named as in chess, from a1 at the bottom left, and column aa follows z. The board is 8x8
 unless you give `--size WxH` or `--board FILE`. The file is a drawing with `.` for a square and `#`
-for a hole, and `-` reads it from standard input. A piece may leap over a hole, but can't land there.
+for a hole, and `-` reads it from standard input. A piece may leap over a hole, but can't land
+there.
 
-Write `#` wherever there's no square: even spacing, as in `. . .`, never makes a gap. A drawing whose
-spacing is uneven is refused, at the first line at fault. So every row needs the same indent, the
-same spaces and tabs (or none) have to stand between all neighboring marks, and no blank line may
-stand between two rows. Blank lines around the drawing, and spaces and tabs at the end of a line,
-are ignored.
+Write `#` wherever there's no square: even spacing, as in `. . .`, never makes a gap. A drawing
+whose spacing is uneven is refused, at the first line at fault. So every row needs the same indent,
+the same spaces and tabs (or none) have to stand between all neighboring marks, and no blank line
+may stand between two rows. Blank lines around the drawing, and spaces and tabs at the end of a
+line, are ignored.
 
 `route` finds a shortest route.
 
@@ -82,11 +83,11 @@ endless board, but that the edges or holes cut off.
 
 The exit code is 1 if `reach` or `route` finds no way, 2 for bad input, and 3 if output was lost.
 
-`map` and `colors` refuse a picture of more than 25,000,000 squares, holes included. They keep it all
-in memory: a knight's map of 5000x5000 takes about 500 MB and 4 seconds, and a very thin picture, or
-one with millions of classes, can take 4 GB. `route` stops searching when it arrives, so a short
-route is quick even on 100,000 by 100,000. It keeps each row that it visits from column a onward, so
-a long search, or squares that are millions from a1, can still take gigabytes.
+`map` and `colors` refuse a picture of more than 25,000,000 squares, holes included. They keep it
+all in memory: a knight's map of 5000x5000 takes about 500 MB and 4 seconds, and a very thin
+picture, or one with millions of classes, can take 4 GB. `route` stops searching when it arrives, so
+a short route is quick even on 100,000 by 100,000. It keeps each row that it visits from column a
+onward, so a long search, or squares that are millions from a1, can still take gigabytes.
 
 A route that's too much for the machine isn't refused beforehand, and nor is a drawing's file,
 however long it is. Under a limit such as `ulimit -v`, `leaper` says that it ran out of memory, and

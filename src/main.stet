@@ -88,9 +88,8 @@ fn check_picture(size: Dimensions) {
   claim succeeds == (size.width * size.height <= 25_000_000)
 
   if size.width * size.height > picture.max_squares {
-    fail BadInput {
-      message: "{size.width}x{size.height} is too large to draw: the most is {picture_limit} squares",
-    }
+    sides = "{size.width}x{size.height}"
+    fail BadInput { message: "{sides} is too large to draw: the most is {picture_limit} squares" }
   }
 }
 

@@ -51,7 +51,8 @@ fn suggestion_text(jumps: [Vector]) -> Text {
   match joining.suggest(jumps) {
     :not_needed => "none is needed"
     :add(extra) => "{extra} would join all the classes"
-    :add_leap(leap, factor) => "{leap.x}:{leap.y} would join all the classes; no one vector would, since {factor_text(factor)}"
+    :add_leap(leap, factor) => "{leap.x}:{leap.y} would join all the classes; "
+      + "no one vector would, since {factor_text(factor)}"
   }
 }
 
