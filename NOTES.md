@@ -14,12 +14,18 @@
 9. Every command finishes, given enough memory.
 10. A drawing is accepted exactly when it's well drawn and evenly spaced, and then the board has
     just the squares that I drew.
+11. In `regions`, two squares have the same letter exactly when the piece has a route between them
+    on that board.
+12. A longest trip takes just the jumps that I'm told, and no two squares of its region are farther
+    apart.
+13. On a board with several regions, a leap is listed exactly when adding it leaves one region.
 
 ## Other rules
 - `1,2` is one vector and its reverse, with no mirror images. `1:2` is all eight directions.
 - A board is a size or a drawing, which may have holes. The rim of a hole counts as an edge.
 - A square is cut off relative to a start: the piece could reach it from there on the endless board,
-  but can't on this one.
+  but can't on this one. A region is cut off from the earliest region of its class, unless it's that
+  one itself.
 - A coordinate may be any integer from -(2^63 - 1) to 2^63 - 1. What's worked out from it is exact,
   however large it gets.
 - A coordinate or a side may have a plus sign, and any number may have leading zeros.
@@ -27,9 +33,10 @@
   nothing.
 - `route` refuses a size of more than 2^48 squares. Below that, only memory limits its board.
 - If several things are wrong, a mistyped jump is reported first, and then a mistyped square, a size
-  or a drawing that can't be read, a square that's off the board, and a picture that's too large.
-- A size of more than 2^48 squares counts as one that can't be read. For `map` and `colors`, that
-  message gives their own limit of 25,000,000.
+  or a drawing that can't be read, a square that's off the board, and a picture that's too large,
+  which for `regions` is one of more than 10,000 squares.
+- A size of more than 2^48 squares counts as one that can't be read. For `map`, `colors` and
+  `regions`, that message gives their own limit.
 - A drawing's rows must all have as many marks as the first. Its spacing is compared character by
   character, so a tab never matches spaces, and the first gap sets the pattern.
 - A line of only spaces and tabs is blank. Windows line ends are ignored, and so is a byte order
@@ -43,5 +50,11 @@
 - Where routes tie, the one that's printed depends on the order of the jumps.
 - `colors` letters the classes in the order that they appear, by rows from 0,0. Its paints repeat
   after twelve classes, but its letters never do.
+- `regions` orders squares by rows from the bottom, left to right, and letters the regions in the
+  order of their first squares. It uses the letters and paints of `colors`, and never paints a hole.
+- Of longest trips that tie, `regions` gives the one with the first start, and then the first end.
+- Extra leaps are listed by M² + N², least first, and then by M.
+- Every count in `regions` has commas, as in `Regions: 10,000`. A leap has none, as in `0:1000`.
+- A drawing of only holes has no regions and no classes, and needs no extra leap.
 - `--color auto` paints only a terminal that has colors. So it doesn't if `TERM` is `dumb` or unset,
   or if `NO_COLOR` is set and isn't empty.
