@@ -85,6 +85,18 @@ pub fn Board.has(self, square: Square) -> Bool {
   rows[square.y][square.x]
 }
 
+// Returns the squares that aren't holes, by rows from the bottom.
+pub fn Board.squares(self) -> List<Square> {
+  var squares = List<Square>()
+  for y in 0..@size.height {
+    for x in 0..@size.width {
+      if @has(Square { x, y }) { squares.push(Square { x, y }) }
+    }
+  }
+
+  squares
+}
+
 // Lines are counted from 1, blank ones included.
 pub type BadDrawing = empty | at_line(line: Int, Fault)
 pub type Fault = unknown_mark | wrong_length | uneven_spacing | blank_between_rows

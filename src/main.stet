@@ -6,6 +6,7 @@ import terminal
 import ./board { Board, Dimensions, Square }
 import ./picture
 import ./piece { Leaper, Vector }
+import ./regions
 import ./report { Answer }
 
 // Finds where a jumping piece can go.
@@ -18,6 +19,8 @@ type Command =
   | route(jump: Words, Route)    // find the fewest jumps between two squares of a board
   // draw the fewest jumps to each square, and find those that are cut off
   | map(jump: Words, Survey)
+  // draw the regions that a board splits into, and find the leaps that would join them
+  | regions(jump: Words, Regions)
 
 data Reach {
   to: Text,  // the square's offset from the piece
@@ -41,6 +44,12 @@ data Survey {
   from: Text,              // where to start, such as a1
 }
 
+data Regions {
+  size: Text?,             // the board's width and height (8x8 unless there's a drawing)
+  board: cli.FileOrDash?,  // a drawing of the board, with . for a square and # for a hole
+  color: When = :auto,     // paint the squares, as well as lettering them
+}
+
 type When = auto | on | off
 
 Command is cli.Cli
@@ -53,6 +62,10 @@ Route is cli.Cli {
 
 Survey is cli.Cli {
   size as "--size WxH", board as "--board FILE", from as "--from SQUARE"
+}
+
+Regions is cli.Cli {
+  size as "--size WxH", board as "--board FILE", color as "--color"
 }
 
 type Words = List<Text> where it.size > 0
@@ -83,6 +96,7 @@ fn read_dimensions(text: Str, limit: Str) -> Dimensions {
 
 const board_limit = "2^48"
 const picture_limit = picture.max_squares.with_commas()
+const regions_limit = regions.max_squares.with_commas()
 
 fn check_picture(size: Dimensions) {
   claim succeeds == (size.width * size.height <= 25_000_000)
@@ -90,6 +104,15 @@ fn check_picture(size: Dimensions) {
   if size.width * size.height > picture.max_squares {
     sides = "{size.width}x{size.height}"
     fail BadInput { message: "{sides} is too large to draw: the most is {picture_limit} squares" }
+  }
+}
+
+fn check_regions(size: Dimensions) {
+  claim succeeds == (size.width * size.height <= 10_000)
+
+  if size.width * size.height > regions.max_squares {
+    sides = "{size.width}x{size.height}"
+    fail BadInput { message: "{sides} is too large to split: the most is {regions_limit} squares" }
   }
 }
 
@@ -157,6 +180,12 @@ fn run(command: Command) -> Answer {
       check_square(start, on)
       check_picture(on.size)
       report.map(jumps, on, start)
+    }
+    :regions(words, options) => {
+      jumps = read_jumps(words)
+      on = read_board(options.size, options.board, regions_limit)
+      check_regions(on.size)
+      report.split(jumps, on, should_paint(options.color))
     }
     :route(words, options) => {
       (jumps, start, end) = (read_jumps(words), read_square(options.from), read_square(options.to))

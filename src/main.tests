@@ -317,6 +317,7 @@ test "no size hides a mistyped jump or square" with scenarios {
   with_tool(() => {
     expect_refusal("colors rook --size {size}", "\"rook\" isn't a jump")
     expect_refusal("map rook --size {size} --from a1", "\"rook\" isn't a jump")
+    expect_refusal("regions rook --size {size}", "\"rook\" isn't a jump")
     expect_refusal("map knight --size {size} --from A1", "\"A1\" isn't a square")
     expect_refusal("route rook --size {size} --from a1 --to b3", "\"rook\" isn't a jump")
     expect_refusal("route knight --size {size} --from a1 --to 3b", "\"3b\" isn't a square")
@@ -357,12 +358,15 @@ test "each command passes on what it was given" (
       == result_of(report.map(jumps, drawn, start))
     expect run_command("route {spelled} --board - {from} {to}", input: sketch.drawing())
       == result_of(report.route(jumps, drawn, start, end))
+    expect run_command("regions {spelled} --board -", input: sketch.drawing())
+      == result_of(report.split(jumps, drawn, false))
   })
 }
 
 test "a board is 8x8, and colors draws 12x12, unless there's a size" with scenarios {
   with_tool(() => {
     expect run_command("map camel --from a1") == run_command("map camel --from a1 --size 8x8")
+    expect run_command("regions camel") == run_command("regions camel --size 8x8")
     expect run_command("colors camel") == run_command("colors camel --size 12x12")
   })
 }
@@ -385,4 +389,58 @@ test "the README's zebra" with scenarios {
         """,
     )
   )
+}
+
+test "regions shows how a zebra splits a small board" with scenarios {
+  with_tool(
+    () => expect_answer(
+      "regions zebra --size 5x5",
+      """
+        5  A B B B A
+        4  B B A B B
+        3  B A C A B
+        2  B B A B B
+        1  A B B B A
+           a b c d e
+
+        Regions: 3
+        """,
+    )
+  )
+}
+
+test "regions paints when colors would" with scenarios {
+  with_tool(() => {
+    expect is_painted("regions ferz", has_terminal: true)
+    expect not is_painted("regions ferz", has_terminal: false)
+    expect is_painted("regions ferz --color on", has_terminal: false)
+    expect not is_painted("regions ferz --color off", has_terminal: true)
+    expect not is_painted("NO_COLOR=1 regions ferz", has_terminal: true)
+  })
+}
+
+test "regions refuses a board of more than 10,000 squares, holes included" with scenarios {
+  with_tool(() => {
+    for size in ["101x100", "10001x1", "1x10001", "5001x5000", "281474976710657x1"] {
+      expect_refusal("regions knight --size {size}", "10,000 squares")
+    }
+
+    expect_refusal("regions knight --size 99999999999999999999x1", "10,000 squares")
+    expect_refusal("regions knight --board -", "10,000 squares", "." + "#".repeat(10_000))
+  })
+}
+
+test "regions refuses what map would, and takes no start" with scenarios {
+  with_tool(() => {
+    expect_refusal("regions rook --board missing", "\"rook\" isn't a jump")
+    expect_refusal("regions knight --board missing", "no such file")
+    expect_refusal("regions knight --board wall --size 101x100", "not both")
+    expect_refusal("regions knight --size 0x3", "\"0x3\" isn't a size")
+    expect_refusal("regions knight --board -", "line 2: ", ".".repeat(10_001) + "\n.")
+    expect_refusal("regions knight --from a1", "--from")
+  })
+}
+
+test "the help lists regions" with scenarios {
+  with_tool(() => { expect run_command("--help").stdout.contains("  regions ") })
 }

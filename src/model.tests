@@ -136,6 +136,24 @@ pub fn slow_distances(jumps: [Vector], squares: [Square], start: Square) -> Map<
   }
 }
 
+// Starts with each square by itself, and merges the two groups at the ends of every jump. If the
+// squares are in order, so are the regions, and the squares of each.
+pub fn slow_regions(jumps: [Vector], squares: [Square]) -> List<List<Square>> {
+  var groups = List.filled_by(squares.size, at => at)
+  for i, a in squares {
+    for j, b in squares[..i] {
+      if groups[i] != groups[j] and is_one_jump(jumps, a, b) {
+        (kept, merged) = (min(groups[i], groups[j]), max(groups[i], groups[j]))
+        groups = groups.map(group => if group == merged { kept } else { group })
+      }
+    }
+  }
+
+  var regions = Map<Int, List<Square>>()
+  for at, square in squares { regions.get_or_insert(groups[at], []).push(square) }
+  regions.values()
+}
+
 pub type Short = Int where 1 <= it <= 6
 
 // A wide board has columns past z, and a tall one has rows past 9.
@@ -205,7 +223,8 @@ pub fn first_line_at_fault(drawing: Str) -> Int? {
 }
 
 pub fn column_name(x: Int) -> Text {
-  "a b c d e f g h i j k l m n o p q r s t u v w x y z aa ab".split_text(" ")[x]
+  alphabet = "a b c d e f g h i j k l m n o p q r s t u v w x y z".split_text(" ")
+  if x < 26 { alphabet[x] } else { alphabet[x / 26 - 1] + alphabet[x % 26] }
 }
 
 pub fn square_name(square: Square) -> Text { "{column_name(square.x)}{square.y + 1}" }

@@ -8,6 +8,7 @@ import ./lattice { Lattice }
 import ./picture { Cell }
 import ./piece { Vector }
 import ./reach { can_reach, point }
+import ./regions { Region }
 import ./routes { is_fewest, is_route }
 import ./rules { Rule }
 import ./survey { Status, Totals }
@@ -131,10 +132,7 @@ pub fn colors(jumps: [Vector], size: Dimensions, is_painted: Bool) -> Answer {
     List.filled_by(size.width, x => "{x}"),
     List.filled_by(size.height, y => "{y}"),
     class_label(shown - 1).size,
-    (x, y) => Cell {
-      label: class_label(rows[y][x]),
-      background: if is_painted { backgrounds[rows[y][x] % backgrounds.size] } else { none },
-    },
+    (x, y) => lettered_cell(rows[y][x], is_painted),
   )
 
   text = """
@@ -145,6 +143,13 @@ pub fn colors(jumps: [Vector], size: Dimensions, is_painted: Bool) -> Answer {
     """
 
   Answer { text }
+}
+
+fn lettered_cell(number: Size, is_painted: Bool) -> Cell {
+  Cell {
+    label: class_label(number),
+    background: if is_painted { backgrounds[number % backgrounds.size] } else { none },
+  }
 }
 
 fn class_label(number: Size) -> Text { picture.letters(number).upper_ascii() }
@@ -238,4 +243,30 @@ fn status_mark(status: Status) -> Text {
     :other_class => "."
     :hole => "#"
   }
+}
+
+// Draws the board with a letter for each region.
+pub fn split(jumps: [Vector], board: Board, is_painted: Bool) -> Answer {
+  proved require board.size.width * board.size.height <= regions.max_squares
+
+  found = regions.of(jumps, board)
+  drawing = picture.draw(
+    List.filled_by(board.size.width, x => picture.letters(x)),
+    List.filled_by(board.size.height, y => "{y + 1}"),
+    if found.is_empty() { 1 } else { class_label(found.size - 1).size },
+    (x, y) => region_cell(found, Square { x, y }, is_painted),
+  )
+
+  text = """
+    {drawing}
+    Regions: {found.size.with_commas()}
+
+    """
+
+  Answer { text }
+}
+
+fn region_cell(found: [Region], square: Square, is_painted: Bool) -> Cell {
+  number = regions.number_at(found, square) else return Cell { label: "#" }
+  lettered_cell(number, is_painted)
 }

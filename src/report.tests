@@ -257,3 +257,44 @@ test "every mark and total of a map is true" (words: Words, sketch: Sketch) {
   expect reader.count(count, "square") == cut_off.size
   expect (listed else "") == cut_off.map(square => square_name(square)).join(" ")
 }
+
+fn region_name(number: Int) -> Text { model.column_name(number).upper_ascii() }
+
+// Returns the picture that `regions` prints for the sketch, and the lines below it.
+fn split_parts(jumps: [Vector], sketch: Sketch) -> (Text, List<Text>) {
+  answer = split(jumps, parse_drawing(sketch.drawing()), false)
+  expect not answer.is_negative
+  said = blanks(answer.text, "_\n\n_")
+  expect said[1].ends_with("\n")
+  (said[0], said[1].lines().map(line => "{line}"))
+}
+
+test "each region has its own letter, in order, and a hole has none" (
+  words: Words,
+  sketch: Sketch,
+) {
+  jumps = model.jumps_of(words)
+  (drawing, lines) = split_parts(jumps, sketch)
+  expected = model.slow_regions(jumps, sketch.squares())
+  expect lines[0] == "Regions: {expected.size}"
+
+  (width, height) = sketch.shape.sides()
+  labels = reader.labels(drawing)
+  expect labels.size == width * height
+  expect labels.values().count(label => label == "#") == width * height - sketch.squares().size
+  for number, region in expected {
+    for square in region {
+      expect labels.get((model.column_name(square.x), "{square.y + 1}")) == region_name(number)
+    }
+  }
+}
+
+test "regions are lettered and painted as classes are, where they're the same" {
+  (height, is_painted) = (each(1, 13, 26, 27), each(false, true))
+  (jumps, size) = ([Vector { x: 1, y: 0 }], Dimensions { width: 2, height })
+  drawn = split(jumps, Board.rectangle(size), is_painted).text.lines()
+  for at, line in colors(jumps, size, is_painted).text.lines()[..height] {
+    // The rows are named differently.
+    expect drawn[at].trim_start().cut(' ').1 == line.trim_start().cut(' ').1
+  }
+}
