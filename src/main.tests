@@ -404,6 +404,9 @@ test "regions shows how a zebra splits a small board" with scenarios {
            a b c d e
 
         Regions: 3
+        A: 8 squares, longest trip 4 jumps, a1 to e5
+        B: 16 squares, longest trip 8 jumps, b1 to d5
+        C: 1 square, stuck on c3
         """,
     )
   )

@@ -154,6 +154,23 @@ pub fn slow_regions(jumps: [Vector], squares: [Square]) -> List<List<Square>> {
   regions.values()
 }
 
+// Returns the fewest jumps between each two squares of a region, by Floyd and Warshall's method.
+pub fn slow_lengths(jumps: [Vector], region: [Square]) -> List<List<Int>> {
+  var lengths = region.map(a => region.map(b => {
+    if a == b { 0 } else if is_one_jump(jumps, a, b) { 1 } else { region.size }
+  }))
+
+  for stop in 0..region.size {
+    for a in 0..region.size {
+      for b in 0..region.size {
+        lengths[a][b] = min(lengths[a][b], lengths[a][stop] + lengths[stop][b])
+      }
+    }
+  }
+
+  lengths
+}
+
 pub type Short = Int where 1 <= it <= 6
 
 // A wide board has columns past z, and a tall one has rows past 9.

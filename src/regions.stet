@@ -26,3 +26,20 @@ pub fn of(jumps: [Vector], board: Board) -> List<Region> {
 pub fn number_at(regions: [Region], square: Square) -> Size? {
   regions.find_where(region => region.has(square))
 }
+
+// A shortest route's ends, and how many jumps it takes.
+pub data Trip { start: Square, end: Square, length: Size }
+
+// Of trips that tie, this returns the one with the first start, and then the first end.
+pub fn longest_trip(jumps: [Vector], board: Board, region: Region) -> Trip {
+  var longest = Trip { start: region[0], end: region[0], length: 0 }
+  for start in region {
+    distances = routes.distances_from(jumps, board, start)
+    for end in region {
+      length = distances.to(end) else panic("a region's squares all reach each other")
+      if length > longest.length { longest = Trip { start, end, length } }
+    }
+  }
+
+  longest
+}

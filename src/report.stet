@@ -8,7 +8,7 @@ import ./lattice { Lattice }
 import ./picture { Cell }
 import ./piece { Vector }
 import ./reach { can_reach, point }
-import ./regions { Region }
+import ./regions { Region, Trip }
 import ./routes { is_fewest, is_route }
 import ./rules { Rule }
 import ./survey { Status, Totals }
@@ -245,7 +245,7 @@ fn status_mark(status: Status) -> Text {
   }
 }
 
-// Draws the board with a letter for each region.
+// Draws the board with a letter for each region, and describes each.
 pub fn split(jumps: [Vector], board: Board, is_painted: Bool) -> Answer {
   proved require board.size.width * board.size.height <= regions.max_squares
 
@@ -257,11 +257,11 @@ pub fn split(jumps: [Vector], board: Board, is_painted: Bool) -> Answer {
     (x, y) => region_cell(found, Square { x, y }, is_painted),
   )
 
-  text = """
-    {drawing}
-    Regions: {found.size.with_commas()}
-
-    """
+  var text = "{drawing}\nRegions: {found.size.with_commas()}\n"
+  for number, region in found {
+    trip = trip_text(regions.longest_trip(jumps, board, region))
+    text.add("{class_label(number)}: {region.size.with_noun("square")}, {trip}\n")
+  }
 
   Answer { text }
 }
@@ -269,4 +269,9 @@ pub fn split(jumps: [Vector], board: Board, is_painted: Bool) -> Answer {
 fn region_cell(found: [Region], square: Square, is_painted: Bool) -> Cell {
   number = regions.number_at(found, square) else return Cell { label: "#" }
   lettered_cell(number, is_painted)
+}
+
+fn trip_text(trip: Trip) -> Text {
+  if trip.length == 0 { return "stuck on {trip.start}" }
+  "longest trip {trip.length.with_noun("jump")}, {trip.start} to {trip.end}"
 }

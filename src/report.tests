@@ -298,3 +298,34 @@ test "regions are lettered and painted as classes are, where they're the same" {
     expect drawn[at].trim_start().cut(' ').1 == line.trim_start().cut(' ').1
   }
 }
+
+fn expect_true_trip(text: Str, jumps: [Vector], region: [Square]) {
+  if region is [only] {
+    expect text == "stuck on {square_name(only)}"
+    return
+  }
+
+  lengths = model.slow_lengths(jumps, region)
+  said = blanks(text, "longest trip _, _ to _")
+  longest = reader.count(said[0], "jump")
+  expect lengths.all(row => row.all(length => length <= longest))
+
+  start = lengths.find_where(row => row.has(longest)) else panic("no trip is that long")
+  expect said[1] == square_name(region[start])
+  expect said[2] == lengths[start].find(longest).map(end => square_name(region[end]))
+}
+
+test "each region's line has its size, and the first of its longest trips" (
+  words: Words,
+  sketch: Sketch,
+) {
+  jumps = model.jumps_of(words)
+  lines = split_parts(jumps, sketch).1
+  expected = model.slow_regions(jumps, sketch.squares())
+  expect lines.size == expected.size + 1
+  for number, region in expected {
+    said = blanks(lines[number + 1], "{region_name(number)}: _, _")
+    expect reader.count(said[0], "square") == region.size
+    expect_true_trip(said[1], jumps, region)
+  }
+}
