@@ -404,12 +404,44 @@ test "regions shows how a zebra splits a small board" with scenarios {
            a b c d e
 
         Regions: 3
+        Classes on this board: 1
         A: 8 squares, longest trip 4 jumps, a1 to e5
-        B: 16 squares, longest trip 8 jumps, b1 to d5
-        C: 1 square, stuck on c3
+        B: 16 squares, longest trip 8 jumps, b1 to d5; cut off from A by the edges
+        C: 1 square, stuck on c3; cut off from A by the edges
         """,
     )
   )
+}
+
+test "regions blames the edges only within a class" with scenarios {
+  with_tool(
+    () => expect_answer(
+      "regions camel --size 4x4",
+      """
+        4  B A B A
+        3  A E F B
+        2  B C D A
+        1  A B A B
+           a b c d
+
+        Regions: 6
+        Classes on this board: 2
+        A: 6 squares, longest trip 3 jumps, a1 to d4
+        B: 6 squares, longest trip 3 jumps, b1 to a2
+        C: 1 square, stuck on b2; cut off from A by the edges
+        D: 1 square, stuck on c2; cut off from B by the edges
+        E: 1 square, stuck on b3; cut off from B by the edges
+        F: 1 square, stuck on c3; cut off from A by the edges
+        """,
+    )
+  )
+}
+
+test "a class that has only holes isn't on the board" with scenarios {
+  with_tool(() => {
+    expect run_command("regions ferz --board -", input: "#.\n.#\n").stdout
+      .contains("\nRegions: 1\nClasses on this board: 1\n")
+  })
 }
 
 test "regions paints when colors would" with scenarios {

@@ -1,6 +1,8 @@
 // Splits a finite board into regions, each of which is all the squares that the piece can travel
 // between.
 import ./board { Board, Square }
+import ./classes
+import ./lattice { Lattice }
 import ./piece { Vector }
 import ./routes
 
@@ -43,3 +45,13 @@ pub fn longest_trip(jumps: [Vector], board: Board, region: Region) -> Trip {
 
   longest
 }
+
+// Returns, for each region, the number of the earliest one in its class, which may be its own.
+pub fn earliest_in_class(jumps: [Vector], board: Board, regions: [Region]) -> List<Size> {
+  rows = classes.coloring(Lattice.of(jumps), board.size).rows
+  colors = regions.map(region => rows[region[0].y][region[0].x])
+  colors.map(color => colors.find(color) else panic("each color is in its own list"))
+}
+
+// Each class that has a square on the board has just one earliest region.
+pub fn class_count(earliest: [Size]) -> Size { Set.of(earliest).size }

@@ -257,10 +257,22 @@ pub fn split(jumps: [Vector], board: Board, is_painted: Bool) -> Answer {
     (x, y) => region_cell(found, Square { x, y }, is_painted),
   )
 
-  var text = "{drawing}\nRegions: {found.size.with_commas()}\n"
+  earliest = regions.earliest_in_class(jumps, board, found)
+  var text = """
+    {drawing}
+    Regions: {found.size.with_commas()}
+    Classes on this board: {regions.class_count(earliest).with_commas()}
+
+    """
+
   for number, region in found {
     trip = trip_text(regions.longest_trip(jumps, board, region))
-    text.add("{class_label(number)}: {region.size.with_noun("square")}, {trip}\n")
+    text.add("{class_label(number)}: {region.size.with_noun("square")}, {trip}")
+    if earliest[number] < number {
+      text.add("; cut off from {class_label(earliest[number])} by the edges")
+    }
+
+    text.add("\n")
   }
 
   Answer { text }

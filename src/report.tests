@@ -322,10 +322,37 @@ test "each region's line has its size, and the first of its longest trips" (
   jumps = model.jumps_of(words)
   lines = split_parts(jumps, sketch).1
   expected = model.slow_regions(jumps, sketch.squares())
-  expect lines.size == expected.size + 1
+  expect lines.size == expected.size + 2
   for number, region in expected {
-    said = blanks(lines[number + 1], "{region_name(number)}: _, _")
+    said = blanks(lines[number + 2].cut(';').0, "{region_name(number)}: _, _")
     expect reader.count(said[0], "square") == region.size
     expect_true_trip(said[1], jumps, region)
   }
+}
+
+test "a region is cut off from the earliest in its class, and the classes are counted" (
+  words: Words,
+  sketch: Sketch,
+) {
+  jumps = model.jumps_of(words)
+  piece = jumps.map(jump => far(jump))
+  lines = split_parts(jumps, sketch).1
+  expected = model.slow_regions(jumps, sketch.squares())
+  var class_count = 0
+  for number, region in expected {
+    // The program goes by first squares, but any would do.
+    earliest = expected[..number].find_where(other => {
+      reaches(piece, far(offset_between(other[other.size - 1], region[region.size / 2])))
+    })
+
+    blame = lines[number + 2].cut_text("; ").1
+    if earliest is some(other) {
+      expect blame == "cut off from {region_name(other)} by the edges"
+    } else {
+      expect blame is none
+      class_count += 1
+    }
+  }
+
+  expect lines[1] == "Classes on this board: {class_count}"
 }
