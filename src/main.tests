@@ -28,8 +28,8 @@ fn expect_refusal(arguments: Str, words: Str, input: Str = "") {
 }
 
 // Expects the command to print these lines and no error.
-fn expect_answer(arguments: Str, lines: Str, exit_code: Int = 0) {
-  expect run_command(arguments) == CommandResult { exit_code, stdout: "{lines}\n" }
+fn expect_answer(arguments: Str, lines: Str, exit_code: Int = 0, input: Str = "") {
+  expect run_command(arguments, input: input) == CommandResult { exit_code, stdout: "{lines}\n" }
 }
 
 test "describe a piece that is bound to one color" with scenarios {
@@ -408,6 +408,7 @@ test "regions shows how a zebra splits a small board" with scenarios {
         A: 8 squares, longest trip 4 jumps, a1 to e5
         B: 16 squares, longest trip 8 jumps, b1 to d5; cut off from A by the edges
         C: 1 square, stuck on c3; cut off from A by the edges
+        Extra leap: 5 would join all the regions: 0:1 1:1 0:2 1:2 2:2
         """,
     )
   )
@@ -432,6 +433,7 @@ test "regions blames the edges only within a class" with scenarios {
         D: 1 square, stuck on c2; cut off from B by the edges
         E: 1 square, stuck on b3; cut off from B by the edges
         F: 1 square, stuck on c3; cut off from A by the edges
+        Extra leap: 2 would join all the regions: 0:1 1:2
         """,
     )
   )
@@ -441,6 +443,118 @@ test "a class that has only holes isn't on the board" with scenarios {
   with_tool(() => {
     expect run_command("regions ferz --board -", input: "#.\n.#\n").stdout
       .contains("\nRegions: 1\nClasses on this board: 1\n")
+  })
+}
+
+test "a board in one region needs no extra leap" with scenarios {
+  with_tool(
+    () => expect_answer(
+      "regions knight",
+      """
+        8  A A A A A A A A
+        7  A A A A A A A A
+        6  A A A A A A A A
+        5  A A A A A A A A
+        4  A A A A A A A A
+        3  A A A A A A A A
+        2  A A A A A A A A
+        1  A A A A A A A A
+           a b c d e f g h
+
+        Regions: 1
+        Classes on this board: 1
+        A: 64 squares, longest trip 6 jumps, a1 to h8
+        Extra leap: none is needed
+        """,
+    )
+  )
+}
+
+test "regions lists the leaps that cross a wall, shortest first" with scenarios {
+  with_tool(
+    () => expect_answer(
+      "regions wazir --board -",
+      """
+        2  A A # B B
+        1  A A # B B
+           a b c d e
+
+        Regions: 2
+        Classes on this board: 1
+        A: 4 squares, longest trip 2 jumps, a1 to b2
+        B: 4 squares, longest trip 2 jumps, d1 to e2; cut off from A by the edges
+        Extra leap: 6 would join all the regions: 0:2 1:2 0:3 1:3 0:4 1:4
+        """,
+      input: ". . # . .\n. . # . .\n",
+    )
+  )
+}
+
+test "regions says when no one leap would join them all" with scenarios {
+  with_tool(
+    () => expect_answer(
+      "regions wazir --board -",
+      """
+        1  A # B # # C
+           a b c d e f
+
+        Regions: 3
+        Classes on this board: 1
+        A: 1 square, stuck on a1
+        B: 1 square, stuck on c1; cut off from A by the edges
+        C: 1 square, stuck on f1; cut off from A by the edges
+        Extra leap: no one leap would join all the regions
+        """,
+      input: ".#.##.\n",
+    )
+  )
+}
+
+test "a drawing of only holes has no regions" with scenarios {
+  with_tool(
+    () => expect_answer(
+      "regions knight --board -",
+      """
+        1  # #
+           a b
+
+        Regions: 0
+        Classes on this board: 0
+        Extra leap: none is needed
+        """,
+      input: "##\n",
+    )
+  )
+}
+
+test "regions paints its letters, but not the holes" with scenarios {
+  (a, b) = ("\u{1b}[30;48;5;222m A\u{1b}[0m", "\u{1b}[30;48;5;117m B\u{1b}[0m")
+  with_tool(
+    () => expect_answer(
+      "regions ferz --board - --color on",
+      """
+        3  #{b}
+        2 {b} #
+        1 {a}{b}
+           a b
+
+        Regions: 2
+        Classes on this board: 2
+        A: 1 square, stuck on a1
+        B: 3 squares, longest trip 2 jumps, b1 to b3
+        Extra leap: 2 would join all the regions: 0:1 1:2
+        """,
+      input: "#.\n.#\n..\n",
+    )
+  )
+}
+
+test "a leap may span the whole board, and leaps of one length go by M" with scenarios {
+  with_tool(() => {
+    expect run_command("regions 0,0 --board -", input: "##.\n.##\n").stdout
+      .ends_with("\nExtra leap: 1 would join all the regions: 1:2\n")
+    expect run_command("regions wazir --board -", input: "....#.\n".repeat(5)).stdout
+      .contains(" 3:3 2:4 0:5 3:4 1:5 ")
   })
 }
 

@@ -171,6 +171,23 @@ pub fn slow_lengths(jumps: [Vector], region: [Square]) -> List<List<Int>> {
   lengths
 }
 
+// Tries adding every leap M:N whose parts are up to the limit, and returns those that leave one
+// region, in the order that they should be listed.
+pub fn slow_joining_leaps(jumps: [Vector], squares: [Square], limit: Int) -> List<(Int, Int)> {
+  var found = List<(Int, Int)>()
+  for length_squared in 0..=2 * limit * limit {
+    for m in 0..=limit {
+      for n in m..=limit {
+        if m * m + n * n != length_squared { continue }
+        added = [(m, n), (-m, n), (n, m), (-n, m)].map(((x, y)) => Vector { x, y })
+        if slow_regions(jumps + added, squares).size == 1 { found.push((m, n)) }
+      }
+    }
+  }
+
+  found
+}
+
 pub type Short = Int where 1 <= it <= 6
 
 // A wide board has columns past z, and a tall one has rows past 9.

@@ -5,6 +5,7 @@ import ./classes { Coloring }
 import ./exact { whole }
 import ./joining
 import ./lattice { Lattice }
+import ./leaps
 import ./picture { Cell }
 import ./piece { Vector }
 import ./reach { can_reach, point }
@@ -245,7 +246,8 @@ fn status_mark(status: Status) -> Text {
   }
 }
 
-// Draws the board with a letter for each region, and describes each.
+// Draws the board with a letter for each region, describes each, and lists the leaps that would
+// join them.
 pub fn split(jumps: [Vector], board: Board, is_painted: Bool) -> Answer {
   proved require board.size.width * board.size.height <= regions.max_squares
 
@@ -275,6 +277,8 @@ pub fn split(jumps: [Vector], board: Board, is_painted: Bool) -> Answer {
     text.add("\n")
   }
 
+  cure = if found.size < 2 { "none is needed" } else { leaps_text(leaps.joining(jumps, board)) }
+  text.add("Extra leap: {cure}\n")
   Answer { text }
 }
 
@@ -286,4 +290,10 @@ fn region_cell(found: [Region], square: Square, is_painted: Bool) -> Cell {
 fn trip_text(trip: Trip) -> Text {
   if trip.length == 0 { return "stuck on {trip.start}" }
   "longest trip {trip.length.with_noun("jump")}, {trip.start} to {trip.end}"
+}
+
+fn leaps_text(cures: [Vector]) -> Text {
+  if cures.is_empty() { return "no one leap would join all the regions" }
+  listed = cures.map(leap => "{leap.x}:{leap.y}").join(" ")
+  "{cures.size.with_commas()} would join all the regions: {listed}"
 }

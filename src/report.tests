@@ -322,7 +322,7 @@ test "each region's line has its size, and the first of its longest trips" (
   jumps = model.jumps_of(words)
   lines = split_parts(jumps, sketch).1
   expected = model.slow_regions(jumps, sketch.squares())
-  expect lines.size == expected.size + 2
+  expect lines.size == expected.size + 3
   for number, region in expected {
     said = blanks(lines[number + 2].cut(';').0, "{region_name(number)}: _, _")
     expect reader.count(said[0], "square") == region.size
@@ -355,4 +355,24 @@ test "a region is cut off from the earliest in its class, and the classes are co
   }
 
   expect lines[1] == "Classes on this board: {class_count}"
+}
+
+test "a leap is listed just if adding it leaves one region" (words: Words, sketch: Sketch) {
+  (jumps, squares) = (model.jumps_of(words), sketch.squares())
+  (width, height) = sketch.shape.sides()
+  lines = split_parts(jumps, sketch).1
+  said = blanks(lines[lines.size - 1], "Extra leap: _")[0]
+  if model.slow_regions(jumps, squares).size < 2 {
+    expect said == "none is needed"
+    return
+  }
+
+  expected = model.slow_joining_leaps(jumps, squares, max(width, height) + 1)
+  listed = expected.map(((m, n)) => "{m}:{n}").join(" ")
+  expect said
+    == if expected.is_empty() {
+      "no one leap would join all the regions"
+    } else {
+      "{expected.size} would join all the regions: {listed}"
+    }
 }
