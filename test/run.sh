@@ -25,6 +25,8 @@ printed '6 jumps: a1 b1 c1 c2 c3 b3 a3'
 leaper 1 route ferz --board - --from a1 --to c3 < wall.txt
 printed 'c3 is cut off from a1'
 leaper 2 map wazir --board missing.txt --from a1
+leaper 0 regions ferz --board wall.txt
+printed 'Regions: 5'
 
 # Output that can't be written is reported.
 loses_output() {
@@ -36,7 +38,7 @@ loses_output() {
 if [ -e /dev/full ]; then
   loses_output --help
   for line in 'describe knight' 'reach camel --to 1,0' 'colors ferz' \
-    'route knight --from a1 --to b2' 'map knight --from a1'; do
+    'route knight --from a1 --to b2' 'map knight --from a1' 'regions zebra'; do
     loses_output $line
     loses_output $line -h
     loses_output help ${line%% *}
