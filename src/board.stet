@@ -41,6 +41,18 @@ Square is Shown {
   }
 }
 
+// Squares go by rows from the bottom, and from left to right in each.
+pub spec fn Square.is_before(self, other: Square) -> Bool {
+  @y < other.y or (@y == other.y and @x < other.x)
+}
+
+// No square is there twice, either.
+pub spec fn are_in_order(squares: [Square]) -> Bool {
+  every j in 0..squares.size {
+    every i in 0..j { squares[i].is_before(squares[j]) }
+  }
+}
+
 pub fn Square.offset_to(self, end: Square) -> Vector { Vector { x: end.x - @x, y: end.y - @y } }
 
 pub fn parse_square(text: Str) -> Square? {
@@ -87,9 +99,21 @@ pub fn Board.has(self, square: Square) -> Bool {
 
 // Returns the squares that aren't holes, by rows from the bottom.
 pub fn Board.squares(self) -> List<Square> {
+  claim never panics
+  claim every square: Square { result.has(square) == @has(square) }
+  claim are_in_order(result)
+
   var squares = List<Square>()
   for y in 0..@size.height {
+    invariant are_in_order(squares) and squares.size <= y * @size.width
+    invariant every square: Square { squares.has(square) == (@has(square) and square.y < y) }
+
     for x in 0..@size.width {
+      invariant are_in_order(squares) and squares.size <= y * @size.width + x
+      invariant every square: Square {
+        squares.has(square) == (@has(square) and square.is_before(Square { x, y }))
+      }
+
       if @has(Square { x, y }) { squares.push(Square { x, y }) }
     }
   }

@@ -1,10 +1,10 @@
 // Splits a finite board into regions, each of which is all the squares that the piece can travel
 // between.
-import ./board { Board, Square }
+import ./board { Board, Square, are_in_order }
 import ./classes
 import ./lattice { Lattice }
 import ./piece { Vector }
-import ./routes
+import ./routes { are_connected }
 
 // The board is searched once from each square, so it may have no more than this, holes included.
 pub const max_squares = 10_000
@@ -12,11 +12,50 @@ pub const max_squares = 10_000
 // A region's squares, by rows from the bottom.
 pub type Region = List<Square> where it.size > 0
 
-// Returns the regions in the order of their first squares.
+// The squares are on the board, in order, and are just those that any one of them has a route to.
+pub spec fn is_region(jumps: [Vector], board: Board, squares: [Square]) -> Bool {
+  are_in_order(squares) and every start in squares {
+    board.has(start)
+      and every end: Square { squares.has(end) == are_connected(jumps, board, start, end) }
+  }
+}
+
+// These are all the board's regions, each listed once, in the order of their first squares.
+pub spec fn is_split(jumps: [Vector], board: Board, regions: [Region]) -> Bool {
+  (every region in regions { is_region(jumps, board, region) })
+    and (every square: Square {
+      board.has(square) == any region in regions { region.has(square) }
+    })
+    and every j in 0..regions.size {
+      every i in 0..j { regions[i][0].is_before(regions[j][0]) }
+    }
+}
+
 pub fn of(jumps: [Vector], board: Board) -> List<Region> {
+  claim is_split(jumps, board, result)
+  claim terminates
+  claim never panics
+
   var found = List<Region>(), left = board.squares()
   while left.first() is some(start) {
+    invariant are_in_order(left) and found.size + left.size <= Size.max_items()
+    invariant every region in found { is_region(jumps, board, region) }
+    invariant every square: Square {
+      left.has(square) == (board.has(square) and not any region in found { region.has(square) })
+    }
+
+    invariant every region in found {
+      every square in left { region[0].is_before(square) }
+    }
+
+    invariant every j in 0..found.size {
+      every i in 0..j { found[i][0].is_before(found[j][0]) }
+    }
+
+    decreases left.size
+
     distances = routes.distances_from(jumps, board, start)
+    proof routes.connection_is_shared(jumps, board, start)
     found.push(left.filter(square => distances.to(square) is not none))
     left.retain(square => distances.to(square) is none)
   }
@@ -27,6 +66,23 @@ pub fn of(jumps: [Vector], board: Board) -> List<Region> {
 // Returns the number of the square's region, or none for a hole.
 pub fn number_at(regions: [Region], square: Square) -> Size? {
   regions.find_where(region => region.has(square))
+}
+
+// Just the holes have no number, and two squares have the same one exactly when there's a route
+// between them.
+pub proof fn numbers_are_exact(
+  jumps: [Vector],
+  board: Board,
+  regions: [Region],
+  one: Square,
+  other: Square,
+) {
+  require is_split(jumps, board, regions)
+  claim (number_at(regions, one) is not none) == board.has(one)
+  claim if board.has(one) {
+    (number_at(regions, one) == number_at(regions, other))
+      == are_connected(jumps, board, one, other)
+  }
 }
 
 // A shortest route's ends, and how many jumps it takes.

@@ -10,7 +10,7 @@ import ./picture { Cell }
 import ./piece { Vector }
 import ./reach { can_reach, point }
 import ./regions { Region, Trip }
-import ./routes { is_fewest, is_route }
+import ./routes { are_connected, is_fewest, is_route }
 import ./rules { Rule }
 import ./survey { Status, Totals }
 
@@ -285,6 +285,28 @@ pub fn split(jumps: [Vector], board: Board, is_painted: Bool) -> Answer {
 fn region_cell(found: [Region], square: Square, is_painted: Bool) -> Cell {
   number = regions.number_at(found, square) else return Cell { label: "#" }
   lettered_cell(number, is_painted)
+}
+
+// Just the holes are drawn as #, and two squares have the same letter exactly when the piece has a
+// route between them.
+pub proof fn letters_are_exact(
+  jumps: [Vector],
+  board: Board,
+  one: Square,
+  other: Square,
+  is_painted: Bool,
+) {
+  spec found = regions.of(jumps, board)
+  claim (region_cell(found, one, is_painted).label == "#") == not board.has(one)
+  claim if board.has(one) {
+    (region_cell(found, one, is_painted).label == region_cell(found, other, is_painted).label)
+      == are_connected(jumps, board, one, other)
+  }
+
+  regions.numbers_are_exact(jumps, board, found, one, other)
+  if regions.number_at(found, one) is some(a) and regions.number_at(found, other) is some(b) {
+    labels_differ(a, b)
+  }
 }
 
 fn trip_text(trip: Trip) -> Text {

@@ -28,6 +28,12 @@ pub spec fn is_route(
     and every at in 1..squares.size { is_jump(jumps, squares[at - 1], squares[at]) }
 }
 
+pub spec fn are_connected(jumps: [Vector], board: Board, start: Square, end: Square) -> Bool {
+  opaque
+
+  any walk: Walk { is_route(jumps, board, start, end, walk.squares) }
+}
+
 // Some route has this many jumps and none has fewer, or the count is none and there's no route.
 pub spec fn is_fewest(
   jumps: [Vector],
@@ -80,6 +86,10 @@ fn Distances.set(edit self, square: Square, distance: Size) {
 pub fn distances_from(jumps: [Vector], board: Board, start: Square) -> Distances {
   require board.has(start)
   claim every end: Square { is_fewest(jumps, board, start, end, result.to(end)) }
+  claim every end: Square {
+    (result.to(end) is not none) == are_connected(jumps, board, start, end)
+  }
+
   claim result.is_finished(jumps, board, start)
   claim terminates
   claim never panics
@@ -211,4 +221,26 @@ fn landing(board: Board, square: Square, jump: Vector) -> Square? {
   if not (-square.y <= jump.y < board.size.height - square.y) { return none }
   next = Square { x: square.x + jump.x, y: square.y + jump.y }
   if board.has(next) { next } else { none }
+}
+
+// Routes can be reversed and joined, which is why a board falls into regions.
+pub proof fn connection_is_shared(jumps: [Vector], board: Board, start: Square) {
+  claim are_connected(jumps, board, start, start) == board.has(start)
+  claim every one: Square {
+    every other: Square {
+      if are_connected(jumps, board, start, one) {
+        are_connected(jumps, board, one, other) == are_connected(jumps, board, start, other)
+          and are_connected(jumps, board, other, one) == are_connected(jumps, board, start, other)
+      }
+    }
+  } by {
+    route_reverses(jumps, board, start, one)
+    route_reverses(jumps, board, one, other)
+    route_reverses(jumps, board, other, one)
+    routes_join(jumps, board, start, one, other)
+    routes_join(jumps, board, one, start, other)
+  }
+
+  spec stay = Walk { squares: [start] }
+  prove is_route(jumps, board, start, start, stay.squares) == board.has(start)
 }

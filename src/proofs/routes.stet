@@ -241,3 +241,32 @@ proof fn finished_is_fewest(jumps: [Vector], board: Board, start: Square, distan
     }
   }
 }
+
+proof fn route_reverses(jumps: [Vector], board: Board, start: Square, end: Square) {
+  claim if are_connected(jumps, board, start, end) { are_connected(jumps, board, end, start) }
+
+  prove every walk: Walk {
+    if is_route(jumps, board, start, end, walk.squares) { are_connected(jumps, board, end, start) }
+  } by {
+    spec back = Walk { squares: walk.squares.reversed() }
+    prove is_route(jumps, board, end, start, back.squares)
+  }
+}
+
+proof fn routes_join(jumps: [Vector], board: Board, start: Square, stop: Square, end: Square) {
+  claim if are_connected(jumps, board, start, stop) and are_connected(jumps, board, stop, end) {
+    are_connected(jumps, board, start, end)
+  }
+
+  prove every first: Walk {
+    every second: Walk {
+      if is_route(jumps, board, start, stop, first.squares)
+          and is_route(jumps, board, stop, end, second.squares) {
+        are_connected(jumps, board, start, end)
+      }
+    }
+  } by {
+    spec both = Walk { squares: first.squares + second.squares[1..] }
+    prove is_route(jumps, board, start, end, both.squares)
+  }
+}
