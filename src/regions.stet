@@ -4,7 +4,7 @@ import ./board { Board, Square, are_in_order }
 import ./classes
 import ./lattice { Lattice }
 import ./piece { Vector }
-import ./routes { are_connected }
+import ./routes { are_connected, is_fewest }
 
 // The board is searched once from each square, so it may have no more than this, holes included.
 pub const max_squares = 10_000
@@ -88,12 +88,55 @@ pub proof fn numbers_are_exact(
 // A shortest route's ends, and how many jumps it takes.
 pub data Trip { start: Square, end: Square, length: Size }
 
+// The trip is longer than a shortest route between these two squares, or else it's as long and its
+// own ends come no later.
+spec fn Trip.beats(self, jumps: [Vector], board: Board, start: Square, end: Square) -> Bool {
+  opaque
+
+  comes_later = start.is_before(@start) or (start == @start and end.is_before(@end))
+  any length: Size {
+    is_fewest(jumps, board, start, end, length)
+      and (length < @length or (length == @length and not comes_later))
+  }
+}
+
 // Of trips that tie, this returns the one with the first start, and then the first end.
 pub fn longest_trip(jumps: [Vector], board: Board, region: Region) -> Trip {
+  proved require is_region(jumps, board, region)
+  claim region.has(result.start) and region.has(result.end)
+  claim is_fewest(jumps, board, result.start, result.end, result.length)
+  claim every start in region {
+    every end in region { result.beats(jumps, board, start, end) }
+  }
+
+  claim (result.length == 0) == (region.size == 1)
+  claim terminates
+  claim never panics
+
   var longest = Trip { start: region[0], end: region[0], length: 0 }
-  for start in region {
+  proof routes.staying_is_fewest(jumps, board, region[0])
+  for i, start in region {
+    invariant region.has(longest.start) and region.has(longest.end)
+    invariant is_fewest(jumps, board, longest.start, longest.end, longest.length)
+    invariant (longest.start == region[0] and longest.end == region[0])
+      or region[..i].has(longest.start)
+    invariant every from in region[..i] {
+      every to in region { longest.beats(jumps, board, from, to) }
+    }
+
     distances = routes.distances_from(jumps, board, start)
-    for end in region {
+    for j, end in region {
+      invariant region.has(longest.start) and region.has(longest.end)
+      invariant is_fewest(jumps, board, longest.start, longest.end, longest.length)
+      invariant (longest.start == region[0] and longest.end == region[0])
+        or region[..i].has(longest.start)
+        or (longest.start == start and region[..j].has(longest.end))
+      invariant every from in region[..i] {
+        every to in region { longest.beats(jumps, board, from, to) }
+      }
+
+      invariant every to in region[..j] { longest.beats(jumps, board, start, to) }
+
       length = distances.to(end) else panic("a region's squares all reach each other")
       if length > longest.length { longest = Trip { start, end, length } }
     }

@@ -244,3 +244,11 @@ pub proof fn connection_is_shared(jumps: [Vector], board: Board, start: Square) 
   spec stay = Walk { squares: [start] }
   prove is_route(jumps, board, start, start, stay.squares) == board.has(start)
 }
+
+pub proof fn staying_is_fewest(jumps: [Vector], board: Board, start: Square) {
+  require board.has(start)
+  claim is_fewest(jumps, board, start, start, 0)
+
+  spec stay = Walk { squares: [start] }
+  prove is_route(jumps, board, start, start, stay.squares)
+}
