@@ -2,9 +2,13 @@
 // between.
 import ./board { Board, Square, are_in_order }
 import ./classes
-import ./lattice { Lattice }
+import ./lattice { Lattice, has_difference }
 import ./piece { Vector }
+import ./reach { Point, can_reach, point }
 import ./routes { are_connected, is_fewest }
+import ./survey
+
+part proofs/regions
 
 // The board is searched once from each square, so it may have no more than this, holes included.
 pub const max_squares = 10_000
@@ -145,12 +149,71 @@ pub fn longest_trip(jumps: [Vector], board: Board, region: Region) -> Trip {
   longest
 }
 
+spec fn share_class(jumps: [Vector], one: Square, other: Square) -> Bool {
+  can_reach(jumps, point(other.x - one.x, other.y - one.y))
+}
+
+// Two regions have the same number exactly when their squares are in the same class, and it's the
+// number of the earliest region to have it.
+pub spec fn are_earliest(jumps: [Vector], regions: [Region], numbers: [Size]) -> Bool {
+  numbers.size == regions.size
+    and (every at, number in numbers { number <= at and numbers[number] == number })
+    and every i, region in regions {
+      every j, other_region in regions {
+        every one in region {
+          every other in other_region {
+            (numbers[i] == numbers[j]) == share_class(jumps, one, other)
+          }
+        }
+      }
+    }
+}
+
 // Returns, for each region, the number of the earliest one in its class, which may be its own.
 pub fn earliest_in_class(jumps: [Vector], board: Board, regions: [Region]) -> List<Size> {
-  rows = classes.coloring(Lattice.of(jumps), board.size).rows
+  proved require is_split(jumps, board, regions)
+  claim are_earliest(jumps, regions, result)
+
+  lattice = Lattice.of(jumps)
+  rows = classes.coloring(lattice, board.size).rows
   colors = regions.map(region => rows[region[0].y][region[0].x])
+  proof classes_go_by_firsts(jumps, lattice, board, regions)
   colors.map(color => colors.find(color) else panic("each color is in its own list"))
 }
 
 // Each class that has a square on the board has just one earliest region.
 pub fn class_count(earliest: [Size]) -> Size { Set.of(earliest).size }
+
+// Some squares of a finite board.
+pub spec data Sample { squares: List<Square> }
+
+spec fn Sample.has_each_class_once(self, jumps: [Vector], board: Board) -> Bool {
+  (every one in @squares { board.has(one) })
+    and (every j in 0..@squares.size {
+      every i in 0..j { not share_class(jumps, @squares[i], @squares[j]) }
+    })
+    and every square: Square {
+      if board.has(square) {
+        any one in @squares { share_class(jumps, one, square) }
+      }
+    }
+}
+
+// The count is the size of a sample that has one square of each class on the board.
+pub proof fn class_count_is_exact(
+  jumps: [Vector],
+  board: Board,
+  regions: [Region],
+  earliest: [Size],
+) {
+  require is_split(jumps, board, regions), are_earliest(jumps, regions, earliest)
+  claim if class_count(earliest) returns count {
+    any sample: Sample {
+      sample.has_each_class_once(jumps, board) and sample.squares.size == count
+    }
+  }
+
+  if Set.of(earliest) returns numbers {
+    firsts_are_a_sample(jumps, board, regions, earliest, numbers.keys())
+  }
+}

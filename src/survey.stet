@@ -3,7 +3,7 @@ import ./board { Board, Square }
 import ./lattice { Lattice, has_difference, has_mix }
 import ./piece { Vector }
 import ./reach { can_reach, point }
-import ./routes { Distances, Walk, is_fewest, is_jump, is_route }
+import ./routes { Distances, Walk, are_connected, is_fewest, is_jump, is_route }
 import ./rules
 
 pub type Status =
@@ -127,6 +127,25 @@ pub proof fn obstacle_leaves_no_route(jumps: [Vector], board: Board, start: Squa
     }
   } by {
     walk_stays_in_class(jumps, Lattice.of(jumps), walk.squares, walk.squares.size - 1)
+  }
+}
+
+pub proof fn route_stays_in_class(
+  jumps: [Vector],
+  lattice: Lattice,
+  board: Board,
+  start: Square,
+  end: Square,
+) {
+  require lattice.describes(jumps), are_connected(jumps, board, start, end)
+  claim lattice.has(point(end.x - start.x, end.y - start.y))
+
+  prove every walk: Walk {
+    if is_route(jumps, board, start, end, walk.squares) {
+      lattice.has(point(end.x - start.x, end.y - start.y))
+    }
+  } by {
+    walk_stays_in_class(jumps, lattice, walk.squares, walk.squares.size - 1)
   }
 }
 
