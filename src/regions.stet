@@ -35,8 +35,21 @@ pub spec fn is_split(jumps: [Vector], board: Board, regions: [Region]) -> Bool {
     }
 }
 
+// The board has a square, and a route from each of its squares to every other.
+pub spec fn is_one_region(jumps: [Vector], board: Board) -> Bool {
+  (any square: Square { board.has(square) }) and every start: Square {
+    every end: Square {
+      if board.has(start) and board.has(end) { are_connected(jumps, board, start, end) }
+    }
+  }
+}
+
 pub fn of(jumps: [Vector], board: Board) -> List<Region> {
   claim is_split(jumps, board, result)
+  claim (result.size == 1) == is_one_region(jumps, board) by {
+    one_region_is_listed_alone(jumps, board, result)
+  }
+
   claim terminates
   claim never panics
 

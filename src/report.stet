@@ -250,6 +250,8 @@ fn status_mark(status: Status) -> Text {
 // join them.
 pub fn split(jumps: [Vector], board: Board, is_painted: Bool) -> Answer {
   proved require board.size.width * board.size.height <= regions.max_squares
+  claim terminates
+  claim never panics except ["deep recursion"]
 
   found = regions.of(jumps, board)
   drawing = picture.draw(

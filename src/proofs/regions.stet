@@ -1,5 +1,17 @@
 part of regions
 
+proof fn one_region_is_listed_alone(jumps: [Vector], board: Board, regions: [Region]) {
+  require is_split(jumps, board, regions)
+  claim (regions.size == 1) == is_one_region(jumps, board)
+
+  if regions.size > 0 { prove board.has(regions[0][0]) }
+  if regions.size > 1 {
+    // If the second region had the first one's first square, it would have to start no later.
+    prove not regions[1].has(regions[0][0])
+    prove not are_connected(jumps, board, regions[1][0], regions[0][0])
+  }
+}
+
 // A route never leaves its class, so a region's first square stands for all of it.
 proof fn classes_go_by_firsts(jumps: [Vector], lattice: Lattice, board: Board, regions: [Region]) {
   require lattice.describes(jumps), every region in regions { is_region(jumps, board, region) }
