@@ -2,7 +2,7 @@
 import ./board { Board, Dimensions, Square }
 import ./piece { Vector, mirror_images }
 import ./regions { is_one_region }
-import ./routes { Walk, are_connected, is_jump, is_route }
+import ./routes { is_jump }
 
 spec fn is_listed_before(one: Vector, other: Vector) -> Bool {
   (length, other_length) = (one.x * one.x + one.y * one.y, other.x * other.x + other.y * other.y)
@@ -28,7 +28,6 @@ pub fn joining(jumps: [Vector], board: Board) -> List<Vector> {
   } by {
     prove result[i] != result[j]
     prove fits(result[i], board.size) and fits(result[j], board.size)
-    leaps_never_tie(result[i], result[j])
   }
 
   claim terminates
@@ -52,11 +51,7 @@ fn that_fit(size: Dimensions) -> List<Vector> {
 
   var leaps = List<Vector>()
   for m in 0..min(size.width, size.height) {
-    invariant leaps.all_distinct(leap => leap)
-    invariant every leap: Vector { leaps.has(leap) == (fits(leap, size) and leap.x < m) }
-
     for n in m..max(size.width, size.height) {
-      invariant leaps.all_distinct(leap => leap)
       invariant every leap: Vector {
         leaps.has(leap) == (fits(leap, size) and (leap.x < m or (leap.x == m and leap.y < n)))
       }
@@ -78,11 +73,6 @@ fn reaches_every_square(jumps: [Vector], board: Board) -> Bool {
   squares.all(square => distances.to(square) is not none)
 }
 
-proof fn leaps_never_tie(one: Vector, other: Vector) {
-  require one.y >= 0, other.y >= 0, one != other
-  claim is_listed_before(one, other) or is_listed_before(other, one)
-}
-
 // A leap that doesn't fit is in no route, so it joins nothing.
 proof fn long_leap_is_useless(jumps: [Vector], board: Board, leap: Vector) {
   require 0 <= leap.x <= leap.y, not fits(leap, board.size)
@@ -94,17 +84,5 @@ proof fn long_leap_is_useless(jumps: [Vector], board: Board, leap: Vector) {
     every to: Square {
       if board.has(from) and board.has(to) and is_jump(more, from, to) { is_jump(jumps, from, to) }
     }
-  }
-
-  prove every start: Square {
-    every end: Square {
-      every walk: Walk {
-        if is_route(more, board, start, end, walk.squares) {
-          are_connected(jumps, board, start, end)
-        }
-      }
-    }
-  } by {
-    prove is_route(jumps, board, start, end, walk.squares)
   }
 }

@@ -65,10 +65,6 @@ pub fn of(jumps: [Vector], board: Board) -> List<Region> {
       every square in left { region[0].is_before(square) }
     }
 
-    invariant every j in 0..found.size {
-      every i in 0..j { found[i][0].is_before(found[j][0]) }
-    }
-
     decreases left.size
 
     distances = routes.distances_from(jumps, board, start)
@@ -133,18 +129,15 @@ pub fn longest_trip(jumps: [Vector], board: Board, region: Region) -> Trip {
   var longest = Trip { start: region[0], end: region[0], length: 0 }
   proof routes.staying_is_fewest(jumps, board, region[0])
   for i, start in region {
-    invariant region.has(longest.start) and region.has(longest.end)
-    invariant is_fewest(jumps, board, longest.start, longest.end, longest.length)
-    invariant (longest.start == region[0] and longest.end == region[0])
-      or region[..i].has(longest.start)
     invariant every from in region[..i] {
       every to in region { longest.beats(jumps, board, from, to) }
     }
 
     distances = routes.distances_from(jumps, board, start)
     for j, end in region {
-      invariant region.has(longest.start) and region.has(longest.end)
+      // The trip so far is a real one, and its ends have been passed, so it wins a tie.
       invariant is_fewest(jumps, board, longest.start, longest.end, longest.length)
+      invariant region.has(longest.start) and region.has(longest.end)
       invariant (longest.start == region[0] and longest.end == region[0])
         or region[..i].has(longest.start)
         or (longest.start == start and region[..j].has(longest.end))

@@ -4,11 +4,9 @@ proof fn one_region_is_listed_alone(jumps: [Vector], board: Board, regions: [Reg
   require is_split(jumps, board, regions)
   claim (regions.size == 1) == is_one_region(jumps, board)
 
-  if regions.size > 0 { prove board.has(regions[0][0]) }
   if regions.size > 1 {
     // If the second region had the first one's first square, it would have to start no later.
     prove not regions[1].has(regions[0][0])
-    prove not are_connected(jumps, board, regions[1][0], regions[0][0])
   }
 }
 
@@ -36,18 +34,11 @@ proof fn ends_can_move(lattice: Lattice, a: Square, one: Square, b: Square, othe
   require lattice.has(offset(a, one)), lattice.has(offset(b, other))
   claim lattice.has(offset(one, other)) == lattice.has(offset(a, b))
 
-  has_difference(lattice, offset(a, one), offset(a, one))
   has_difference(lattice, offset(a, a), offset(a, one))
   has_difference(lattice, offset(a, a), offset(b, other))
-  if lattice.has(offset(a, b)) {
-    has_difference(lattice, offset(a, b), offset(a, one))
-    has_difference(lattice, offset(one, b), offset(other, b))
-  }
+  if lattice.has(offset(a, b)) { has_difference(lattice, offset(a, b), offset(a, one)) }
 
-  if lattice.has(offset(one, other)) {
-    has_difference(lattice, offset(one, other), offset(one, a))
-    has_difference(lattice, offset(a, other), offset(b, other))
-  }
+  if lattice.has(offset(one, other)) { has_difference(lattice, offset(one, other), offset(one, a)) }
 }
 
 proof fn firsts_are_a_sample(
