@@ -1,7 +1,8 @@
 # Where a Leaper Can Go
 
 `leaper` analyzes an invented board game piece from its jump vectors. It finds the squares that the
-piece can ever reach on the endless board, and the fewest jumps on a finite one.
+piece can ever reach on the endless board. On a finite one, it finds the fewest jumps, and the
+regions that the piece splits it into.
 
 Build it with `stet release -o out/leaper`, and put out/ on your PATH.
 
@@ -81,6 +82,28 @@ endless board, but that the edges or holes cut off.
     In other classes (.): 0 squares
     Cut off by the edges (x): 9 squares: a1 e1 c2 b3 c3 d3 c4 a5 e5
 
+`regions` has no start. It letters each region, which is all the squares that the piece can travel
+between on this board, and takes `--color` as `colors` does.
+
+    $ leaper regions zebra --size 5x5
+    5  A B B B A
+    4  B B A B B
+    3  B A C A B
+    2  B B A B B
+    1  A B B B A
+       a b c d e
+
+    Regions: 3
+    Classes on this board: 1
+    A: 8 squares, longest trip 4 jumps, a1 to e5
+    B: 16 squares, longest trip 8 jumps, b1 to d5; cut off from A by the edges
+    C: 1 square, stuck on c3; cut off from A by the edges
+    Extra leap: 5 would join all the regions: 0:1 1:1 0:2 1:2 2:2
+
+The classes are those of the endless board that have a square here. A region's longest trip is the
+longest of the shortest routes between its squares. The last line has every leap that would leave
+one region if it alone were added to the piece.
+
 The exit code is 1 if `reach` or `route` finds no way, 2 for bad input, and 3 if output was lost.
 
 `map` and `colors` refuse a picture of more than 25,000,000 squares, holes included. They keep it
@@ -88,6 +111,11 @@ all in memory: a knight's map of 5000x5000 takes about 500 MB and 4 seconds, and
 picture, or one with millions of classes, can take 4 GB. `route` stops searching when it arrives, so
 a short route is quick even on 100,000 by 100,000. It keeps each row that it visits from column a
 onward, so a long search, or squares that are millions from a1, can still take gigabytes.
+
+`regions` refuses a board of more than 10,000 squares, holes included, since it searches from every
+square. A knight takes about 0.1 seconds on 36x36, and about 5 seconds on 100x100. The time grows
+with the piece's jumps: all eight known leapers together take about 30 seconds on 100x100, and a
+piece with a hundred leaps would take minutes.
 
 A route that's too much for the machine isn't refused beforehand, and nor is a drawing's file,
 however long it is. Under a limit such as `ulimit -v`, `leaper` says that it ran out of memory, and
@@ -125,19 +153,33 @@ These are proved, for any piece and board.
   endless board has a route to it and this board doesn't. The totals, and the list of squares that
   are cut off, agree with those.
 
+**Regions**
+- Two squares get the same letter exactly when the piece has a route between them on that board, and
+  just the holes get `#`. Each region is found once, with just its own squares, so the counts of
+  regions and of their squares are exact. They come in the order of their first squares.
+- A longest trip's shortest route takes just the jumps that it's said to, and no two squares of its
+  region are farther apart. Of trips that tie, it has the first start, and then the first end. It
+  has no jumps just when its region has one square.
+- The earliest region of each region's class is found, and the count of the board's classes is
+  exact.
+- On a board with several regions, a leap is listed exactly when adding it leaves one region. Each
+  is listed once, by M² + N² and then by M.
+
 **Finishing**
-- `map` and `colors` never start on a picture of more than 25,000,000 squares.
+- `map` and `colors` never start on a picture of more than 25,000,000 squares, nor `regions` on a
+  board of more than 10,000.
 - Working out an answer comes to an end, including the search for an extra jump, and no overflow or
   bad index can crash it. That doesn't say how long it takes, or that there's enough memory or
   stack.
 
 The proofs stop at the values that are put into words and pictures. These are only tested:
-- That `describe`, `colors` and `map` put your piece and board to the proved code, and show all of
-  its answer, such as each condition under "Reaches". For `reach` and `route`, it's proved of the
-  yes or no, the reason for a no, and the route.
-- The wording: how a reason, a "Reaches" line, a basis, an extra jump, a route or a total is
-  written, and that each value, letter and mark is put in its right place. The tests read the text
-  back for generated pieces and boards, and check it against slow models that share none of the
+- That `describe`, `colors`, `map` and `regions` put your piece and board to the proved code, and
+  show all of its answer, such as each condition under "Reaches". For `reach` and `route`, it's
+  proved of the yes or no, the reason for a no, and the route.
+- When `regions` writes "stuck on", "cut off" or "none is needed", given those answers.
+- The wording: how a reason, a "Reaches" line, a basis, an extra jump, a route, a trip or a total
+  is written, and that each value, letter and mark is put in its right place. The tests read the
+  text back for generated pieces and boards, and check it against slow models that share none of the
   program's logic.
 - That each name in the table is the well-known leaper.
 - That each command is handed the right options, and its exit code and error messages.
@@ -146,5 +188,6 @@ The proofs stop at the values that are put into words and pictures. These are on
   row exits with 102.
 - That a picture of just 25,000,000 squares is drawn, and that no size hides a mistyped jump or
   square.
+- That `regions` finishes on 100x100 and 10000x1, and takes under a second for a knight on 36x36.
 
 Filling the machine's memory has only been tried by hand.
