@@ -114,7 +114,7 @@ onward, so a long search, or squares that are millions from a1, can still take g
 
 `regions` refuses a board of more than 10,000 squares, holes included, since it searches from every
 square. A knight takes about 0.1 seconds on 36x36, and about 5 seconds on 100x100. The time grows
-with the piece's jumps: all eight known leapers together take about 30 seconds on 100x100, and a
+with the piece's jumps: all eight known leapers together take about 20 seconds on 100x100, and a
 piece with a hundred leaps would take minutes.
 
 A route that's too much for the machine isn't refused beforehand, and nor is a drawing's file,
