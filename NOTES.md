@@ -1,5 +1,12 @@
 # Notes
 
+## Open questions
+- With `--wrap`, what are "another class" and "the endless board"? The join can merge classes: on a
+  cylinder of odd width, a ferz changes color. So both are taken to be those of a cylinder that's as
+  wide as my board, with no top, bottom or holes. The answers keep today's words, as the ticket
+  asks. So there, "on any board" means any cylinder of that width, and "The endless board has a
+  route" may be said of an offset that `reach` refuses. Should those sentences name the cylinder?
+
 ## Rules that must always hold
 1. If I'm told that a square can never be reached, I get a divisibility reason that is true of every
    jump and false of that square. Any other square really can be reached.
@@ -19,6 +26,8 @@
 12. A longest trip takes just the jumps that I'm told, and no two squares of its region are farther
     apart.
 13. On a board with several regions, a leap is listed exactly when adding it leaves one region.
+14. With `--wrap`, each step of a route is one of my piece's jumps, counted round the join, and
+    lands on a square of my board. Without it, no jump crosses an edge.
 
 ## Other rules
 - `1,2` is one vector and its reverse, with no mirror images. `1:2` is all eight directions.
@@ -47,6 +56,8 @@
 - Giving both `--size` and `--board` is an error, and so is starting or ending in a hole.
 - If a square is in another class, `route` gives the divisibility reason and doesn't blame the
   edges.
+- With `--wrap`, a divisibility reason is also true of a whole lap of the board, so it holds for a
+  jump that crosses the join. Its offset is counted on the flat map, and not round the join.
 - Where routes tie, the one that's printed depends on the order of the jumps.
 - `colors` letters the classes in the order that they appear, by rows from 0,0. Its paints repeat
   after twelve classes, but its letters never do.
