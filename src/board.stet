@@ -75,8 +75,13 @@ pub fn parse_square(text: Str) -> Square? {
 }
 
 // A rectangle that may have holes. Only a board that was drawn has `drawn` rows. They're false
-// where there's a hole, and the bottom one comes first.
-pub type Board { pub readonly size: Dimensions, drawn: List<List<Bool>>? }
+// where there's a hole, and the bottom one comes first. A cylinder has its left and right edges
+// joined.
+pub type Board {
+  pub readonly size: Dimensions,
+  pub readonly is_cylinder: Bool = false,
+  drawn: List<List<Bool>>?,
+}
   claim if @drawn is some(rows) {
     rows.size == @size.height and every row in rows { row.size == @size.width }
   }
@@ -84,11 +89,19 @@ pub type Board { pub readonly size: Dimensions, drawn: List<List<Bool>>? }
 // A size can be far larger than the machine's memory, so it mustn't take any.
 pub fn Board.rectangle(size: Dimensions) -> Board {
   claim never allocates
+  claim not result.is_cylinder
   claim every square: Square {
     result.has(square) == (square.x < size.width and square.y < size.height)
   }
 
   Board { size, drawn: none }
+}
+
+pub fn Board.join_edges(edit self) {
+  claim @is_cylinder and @size == old @size
+  claim every square: Square { @has(square) == (old self).has(square) }
+
+  @is_cylinder = true
 }
 
 pub fn Board.has(self, square: Square) -> Bool {
@@ -176,7 +189,9 @@ pub fn parse_drawing(text: Str) -> Board {
   }
 
   claim if succeeds {
-    result.size.width == drawn[0].size and result.size.height == drawn.size
+    result.size.width == drawn[0].size
+      and result.size.height == drawn.size
+      and not result.is_cylinder
   }
 
   claim if succeeds {

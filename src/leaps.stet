@@ -11,6 +11,8 @@ spec fn is_listed_before(one: Vector, other: Vector) -> Bool {
 
 // Returns each leap M:N as the vector M,N, by M² + N² and then by M.
 pub fn joining(jumps: [Vector], board: Board) -> List<Vector> {
+  proved require not board.is_cylinder
+
   // On a board that's one region already, any leap at all would do.
   proved require not is_one_region(jumps, board)
   proved require board.size.width * board.size.height <= regions.max_squares
@@ -75,14 +77,16 @@ fn reaches_every_square(jumps: [Vector], board: Board) -> Bool {
 
 // A leap that doesn't fit is in no route, so it joins nothing.
 proof fn long_leap_is_useless(jumps: [Vector], board: Board, leap: Vector) {
-  require 0 <= leap.x <= leap.y, not fits(leap, board.size)
+  require not board.is_cylinder, 0 <= leap.x <= leap.y, not fits(leap, board.size)
 
   spec more = jumps + mirror_images(leap)
   claim if is_one_region(more, board) { is_one_region(jumps, board) }
 
   prove every from: Square {
     every to: Square {
-      if board.has(from) and board.has(to) and is_jump(more, from, to) { is_jump(jumps, from, to) }
+      if board.has(from) and board.has(to) and is_jump(more, board, from, to) {
+        is_jump(jumps, board, from, to)
+      }
     }
   }
 }

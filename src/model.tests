@@ -121,6 +121,19 @@ pub fn is_one_jump(jumps: [Vector], a: Square, b: Square) -> Bool {
     or jumps.has(Vector { x: a.x - b.x, y: a.y - b.y })
 }
 
+// Returns the flat jumps that a piece has in effect on a cylinder: each of its own, less any number
+// of laps, that's then narrower than the board.
+pub fn round_the_join(jumps: [Vector], width: Int) -> List<Vector> {
+  var unrolled = List<Vector>()
+  for jump in jumps {
+    for x in 1 - width..width {
+      if (i128(jump.x) - i128(x)) % i128(width) == 0 { unrolled.push(Vector { x, y: jump.y }) }
+    }
+  }
+
+  unrolled
+}
+
 // Improves every distance by every jump, until none changes.
 pub fn slow_distances(jumps: [Vector], squares: [Square], start: Square) -> Map<Square, Int> {
   var best = Map.of_pairs([(start, 0)])

@@ -177,7 +177,7 @@ pub spec fn are_earliest(jumps: [Vector], regions: [Region], numbers: [Size]) ->
 
 // Returns, for each region, the number of the earliest one in its class, which may be its own.
 pub fn earliest_in_class(jumps: [Vector], board: Board, regions: [Region]) -> List<Size> {
-  proved require is_split(jumps, board, regions)
+  proved require not board.is_cylinder, is_split(jumps, board, regions)
   claim are_earliest(jumps, regions, result)
 
   lattice = Lattice.of(jumps)

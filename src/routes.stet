@@ -7,10 +7,16 @@ part proofs/routes
 // The squares that a piece stands on in turn.
 pub spec data Walk { squares: List<Square> }
 
-pub spec fn is_jump(jumps: [Vector], from: Square, to: Square) -> Bool {
+// On a cylinder, the jump goes round as many times as it takes.
+pub spec fn leads_to(jump: Vector, board: Board, from: Square, to: Square) -> Bool {
+  x = from.x + jump.x
+  to.y == from.y + jump.y
+    and to.x == if board.is_cylinder { x.floor_mod(board.size.width) } else { x }
+}
+
+pub spec fn is_jump(jumps: [Vector], board: Board, from: Square, to: Square) -> Bool {
   any jump in jumps {
-    (to.x == from.x + jump.x and to.y == from.y + jump.y)
-      or (to.x == from.x - jump.x and to.y == from.y - jump.y)
+    leads_to(jump, board, from, to) or leads_to(jump, board, to, from)
   }
 }
 
@@ -25,7 +31,7 @@ pub spec fn is_route(
   squares.first() == start
     and squares.last() == end
     and (every square in squares { board.has(square) })
-    and every at in 1..squares.size { is_jump(jumps, squares[at - 1], squares[at]) }
+    and every at in 1..squares.size { is_jump(jumps, board, squares[at - 1], squares[at]) }
 }
 
 pub spec fn are_connected(jumps: [Vector], board: Board, start: Square, end: Square) -> Bool {
@@ -203,7 +209,7 @@ pub fn shortest(jumps: [Vector], board: Board, start: Square, end: Square) -> Li
 // Returns the squares of the board that are one jump away.
 fn neighbors(jumps: [Vector], board: Board, square: Square) -> List<Square> {
   claim every next: Square {
-    result.has(next) == (board.has(next) and is_jump(jumps, square, next))
+    result.has(next) == (board.has(next) and is_jump(jumps, board, square, next))
   }
 
   var found = List<Square>()
@@ -217,9 +223,17 @@ fn neighbors(jumps: [Vector], board: Board, square: Square) -> List<Square> {
 
 fn landing(board: Board, square: Square, jump: Vector) -> Square? {
   // The jump is compared before it's added, since the sum might overflow.
-  if not (-square.x <= jump.x < board.size.width - square.x) { return none }
   if not (-square.y <= jump.y < board.size.height - square.y) { return none }
-  next = Square { x: square.x + jump.x, y: square.y + jump.y }
+  width = board.size.width
+  x = if -square.x <= jump.x < width - square.x {
+    square.x + jump.x
+  } else if board.is_cylinder {
+    (square.x + jump.x.floor_mod(width)) % width
+  } else {
+    return none
+  }
+
+  next = Square { x, y: square.y + jump.y }
   if board.has(next) { next } else { none }
 }
 

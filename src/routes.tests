@@ -1,16 +1,17 @@
 import ./board { parse_drawing }
-import ./model { Short, SmallPiece, is_one_jump, slow_distances }
+import ./model { Short, Sketch, SmallPiece, Words, is_one_jump, slow_distances }
 import ./piece
 
 fn expect_shortest_routes(jumps: [Vector], board: Board, squares: [Square], start: Square) {
-  expected = slow_distances(jumps, squares, start)
+  steps = if board.is_cylinder { model.round_the_join(jumps, board.size.width) } else { jumps }
+  expected = slow_distances(steps, squares, start)
   for end in squares {
     found = shortest(jumps, board, start, end)
     expect found.map(route => route.size - 1) == expected.get(end)
     route = found else continue
     expect route.first() == start and route.last() == end
     expect route.all(square => squares.has(square))
-    for at in 1..route.size { expect is_one_jump(jumps, route[at - 1], route[at]) }
+    for at in 1..route.size { expect is_one_jump(steps, route[at - 1], route[at]) }
   }
 }
 
@@ -47,6 +48,30 @@ test "a jump that is far longer than the board is never made" {
   board = Board.rectangle(Dimensions { width: 3, height: 3 })
   expect shortest(jumps, board, Square { x: 1, y: 1 }, Square { x: 2, y: 1 })?.size == 2
   expect shortest(jumps, board, Square { x: 1, y: 1 }, Square { x: 1, y: 2 }) is none
+}
+
+fn cylinder(take board: Board) -> Board {
+  board.join_edges()
+  board
+}
+
+test "routes on a cylinder are legal, and as short as a slow search finds" (
+  words: Words,
+  sketch: Sketch,
+) {
+  board = cylinder(parse_drawing(sketch.drawing()))
+  expect_shortest_routes(model.jumps_of(words), board, sketch.squares(), sketch.start())
+}
+
+test "a jump of any length goes round a cylinder, both ways" {
+  (width, x) = (each(1..8), each(1, 2, 5, 6, 7, 15, Int.max_value(), -Int.max_value()))
+  squares = List.filled_by(width * 3, at => Square { x: at % width, y: at / width })
+  board = cylinder(Board.rectangle(Dimensions { width, height: 3 }))
+  for start in squares {
+    for y in 0..=1 {
+      expect_shortest_routes([Vector { x, y }], board, squares, start)
+    }
+  }
 }
 
 // Three small jumps from near a1 stay inside 20x20, so no more of a board matters. These boards are

@@ -126,7 +126,7 @@ pub proof fn obstacle_leaves_no_route(jumps: [Vector], board: Board, start: Squa
       Lattice.of(jumps).has(point(end.x - start.x, end.y - start.y))
     }
   } by {
-    walk_stays_in_class(jumps, Lattice.of(jumps), walk.squares, walk.squares.size - 1)
+    walk_stays_in_class(jumps, Lattice.of(jumps), board, walk.squares, walk.squares.size - 1)
   }
 }
 
@@ -145,17 +145,23 @@ pub proof fn route_stays_in_class(
       lattice.has(point(end.x - start.x, end.y - start.y))
     }
   } by {
-    walk_stays_in_class(jumps, lattice, walk.squares, walk.squares.size - 1)
+    walk_stays_in_class(jumps, lattice, board, walk.squares, walk.squares.size - 1)
   }
 }
 
-proof fn walk_stays_in_class(jumps: [Vector], lattice: Lattice, squares: [Square], at: Int) {
+proof fn walk_stays_in_class(
+  jumps: [Vector],
+  lattice: Lattice,
+  board: Board,
+  squares: [Square],
+  at: Int,
+) {
   require lattice.describes(jumps), 0 <= at < squares.size
-  require every i in 1..squares.size { is_jump(jumps, squares[i - 1], squares[i]) }
+  require every i in 1..squares.size { is_jump(jumps, board, squares[i - 1], squares[i]) }
   claim lattice.has(point(squares[at].x - squares[0].x, squares[at].y - squares[0].y))
 
   if at > 0 {
-    walk_stays_in_class(jumps, lattice, squares, at - 1)
+    walk_stays_in_class(jumps, lattice, board, squares, at - 1)
     spec (first, from, to) = (squares[0], squares[at - 1], squares[at])
     prove every i in 0..jumps.size {
       lattice.has(point(jumps[i].x, jumps[i].y)) and lattice.has(point(-jumps[i].x, -jumps[i].y))

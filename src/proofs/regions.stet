@@ -12,6 +12,7 @@ proof fn one_region_is_listed_alone(jumps: [Vector], board: Board, regions: [Reg
 
 // A route never leaves its class, so a region's first square stands for all of it.
 proof fn classes_go_by_firsts(jumps: [Vector], lattice: Lattice, board: Board, regions: [Region]) {
+  require not board.is_cylinder
   require lattice.describes(jumps), every region in regions { is_region(jumps, board, region) }
   claim every region in regions {
     every other_region in regions {

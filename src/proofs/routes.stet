@@ -25,23 +25,29 @@ spec fn Distances.is_traceable(self, jumps: [Vector], board: Board, start: Squar
     if @to(square) is some(distance) {
       board.has(square)
         and (distance > 0 or square == start)
-        and (distance == 0 or @has_neighbor_at(jumps, square, distance - 1))
+        and (distance == 0 or @has_neighbor_at(jumps, board, square, distance - 1))
     }
   }
 }
 
-spec fn Distances.has_neighbor_at(self, jumps: [Vector], square: Square, distance: Int) -> Bool {
+spec fn Distances.has_neighbor_at(
+  self,
+  jumps: [Vector],
+  board: Board,
+  square: Square,
+  distance: Int,
+) -> Bool {
   opaque
 
   any closer: Square {
-    is_jump(jumps, closer, square) and @to(closer) is some(d) and d == distance
+    is_jump(jumps, board, closer, square) and @to(closer) is some(d) and d == distance
   }
 }
 
 // No jump from this square leads to one that's unmarked.
 spec fn Distances.surrounds(self, jumps: [Vector], board: Board, square: Square) -> Bool {
   every next: Square {
-    if board.has(next) and is_jump(jumps, square, next) { @to(next) is not none }
+    if board.has(next) and is_jump(jumps, board, square, next) { @to(next) is not none }
   }
 }
 
@@ -52,7 +58,7 @@ spec fn Distances.is_smooth_below(self, jumps: [Vector], board: Board, limit: In
       if @to(square) is some(near)
           and near < limit
           and board.has(next)
-          and is_jump(jumps, square, next) {
+          and is_jump(jumps, board, square, next) {
         @to(next) is some(far) and far <= near + 1
       }
     }
@@ -82,7 +88,7 @@ spec fn Distances.is_searched_to(
 spec fn Distances.is_finished(self, jumps: [Vector], board: Board, start: Square) -> Bool {
   @is_traceable(jumps, board, start) and every square: Square {
     every next: Square {
-      if @to(square) is some(near) and board.has(next) and is_jump(jumps, square, next) {
+      if @to(square) is some(near) and board.has(next) and is_jump(jumps, board, square, next) {
         @to(next) is some(far) and far <= near + 1
       }
     }
@@ -102,7 +108,7 @@ spec fn Distances.adds(self, before: Distances, found: [Square], distance: Int) 
 
 spec fn are_past(jumps: [Vector], board: Board, frontier: [Square], found: [Square]) -> Bool {
   every next in found {
-    board.has(next) and any square in frontier { is_jump(jumps, square, next) }
+    board.has(next) and any square in frontier { is_jump(jumps, board, square, next) }
   }
 }
 
@@ -124,7 +130,7 @@ proof fn search_goes_on(
   claim after.is_traceable(jumps, board, start)
   claim after.is_searched_to(jumps, board, found, distance + 1)
 
-  prove every square in found { after.has_neighbor_at(jumps, square, distance) }
+  prove every square in found { after.has_neighbor_at(jumps, board, square, distance) }
 }
 
 // Along any route, from either end, the distance grows by at most 1 with each jump.
@@ -139,7 +145,7 @@ proof fn grows_slowly(
   require distances.to(start) == 0, distances.is_smooth_below(jumps, board, at)
   require 0 <= at < squares.size
   require every square in squares { board.has(square) }
-  require every i in 1..squares.size { is_jump(jumps, squares[i - 1], squares[i]) }
+  require every i in 1..squares.size { is_jump(jumps, board, squares[i - 1], squares[i]) }
   claim if squares[0] == start { distances.to(squares[at]) is some(d) and d <= at }
   claim if squares[squares.size - 1] == start {
     distances.to(squares[squares.size - 1 - at]) is some(d) and d <= at
@@ -192,9 +198,11 @@ proof fn traces_back(
     spec stay = Walk { squares: [start] }
     prove is_route(jumps, board, start, end, stay.squares)
   } else {
-    prove distances.has_neighbor_at(jumps, end, length - 1)
+    prove distances.has_neighbor_at(jumps, board, end, length - 1)
     prove every closer: Square {
-      if is_jump(jumps, closer, end) and distances.to(closer) is some(d) and d == length - 1 {
+      if is_jump(jumps, board, closer, end)
+          and distances.to(closer) is some(d)
+          and d == length - 1 {
         has_route(jumps, board, start, end, length)
       }
     } by {
@@ -212,7 +220,9 @@ proof fn route_extends(
   next: Square,
   length: Int,
 ) {
-  require has_route(jumps, board, start, end, length), board.has(next), is_jump(jumps, end, next)
+  require has_route(jumps, board, start, end, length),
+    board.has(next),
+    is_jump(jumps, board, end, next)
   claim has_route(jumps, board, start, next, length + 1)
 
   prove every walk: Walk {
