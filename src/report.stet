@@ -12,7 +12,7 @@ import ./reach { can_reach, point }
 import ./regions { Region, Trip }
 import ./routes { are_connected, is_fewest, is_route }
 import ./rules { Rule }
-import ./survey { Status, Totals }
+import ./survey { Status, Totals, with_lap }
 
 // Pale backgrounds that black text shows on. They repeat, so only a class's letters identify it.
 const backgrounds: [u8] = [222, 117, 150, 217, 183, 253, 215, 123, 187, 147, 211, 115]
@@ -175,16 +175,19 @@ pub fn route(jumps: [Vector], board: Board, start: Square, end: Square) -> Answe
   }
 
   claim if result.is_negative {
-    if can_reach(jumps, point(end.x - start.x, end.y - start.y)) {
+    if can_reach(with_lap(jumps, board), point(end.x - start.x, end.y - start.y)) {
       result.text == cut_off_text(start, end)
     } else {
-      ends_with_reason(result.text, jumps, Vector { x: end.x - start.x, y: end.y - start.y })
+      ends_with_reason(result.text, with_lap(jumps, board), Vector {
+        x: end.x - start.x,
+        y: end.y - start.y,
+      })
     }
   }
 
   offset = start.offset_to(end)
   proof survey.obstacle_leaves_no_route(jumps, board, start, end)
-  if rules.obstacle(Lattice.of(jumps), offset) is some(rule) {
+  if rules.obstacle(survey.lattice_on(jumps, board), offset) is some(rule) {
     text = "{end} can never be reached from {start}, on any board.\n{reason_text(rule, offset)}"
     return Answer { text, is_negative: true }
   }

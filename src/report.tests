@@ -192,13 +192,28 @@ fn offset_between(start: Square, end: Square) -> Vector {
   Vector { x: end.x - start.x, y: end.y - start.y }
 }
 
-test "a printed route is legal and shortest, and a refusal is true" (words: Words, sketch: Sketch) {
+fn board_of(sketch: Sketch, wraps: Bool) -> Board {
+  var board = parse_drawing(sketch.drawing())
+  if wraps { board.join_edges() }
+  board
+}
+
+// The jumps as they look on the flat map. Round the join, even standing still can be a whole lap.
+fn jumps_on(words: Words, sketch: Sketch, wraps: Bool) -> List<Vector> {
   jumps = model.jumps_of(words)
+  if not wraps { return jumps }
+  width = sketch.shape.sides().0
+  jumps + model.round_the_join(jumps, width) + [Vector { x: width, y: 0 }]
+}
+
+test "a printed route is legal and shortest, and a refusal is true" (words: Words, sketch: Sketch) {
+  wraps = each(false, true)
+  jumps = jumps_on(words, sketch, wraps)
   (start, squares) = (sketch.start(), sketch.squares())
   by_name = Map.of(squares, square => (square_name(square), square))
   distances = model.slow_distances(jumps, squares, start)
   for end in squares {
-    answer = route(jumps, parse_drawing(sketch.drawing()), start, end)
+    answer = route(model.jumps_of(words), board_of(sketch, wraps), start, end)
     (from, to, offset) = (square_name(start), square_name(end), offset_between(start, end))
     expect answer.is_negative != distances.has(end)
     if distances.get(end) is some(distance) {
@@ -218,9 +233,10 @@ test "a printed route is legal and shortest, and a refusal is true" (words: Word
 }
 
 test "every mark and total of a map is true" (words: Words, sketch: Sketch) {
-  jumps = model.jumps_of(words)
+  wraps = each(false, true)
+  jumps = jumps_on(words, sketch, wraps)
   (start, squares) = (sketch.start(), sketch.squares())
-  answer = map(jumps, parse_drawing(sketch.drawing()), start)
+  answer = map(model.jumps_of(words), board_of(sketch, wraps), start)
   said = blanks(answer.text, """
     _
 

@@ -9,8 +9,22 @@ import ./rules
 pub type Status =
   | reached(distance: Size)
   | cut_off      // The endless board has a route, but this one doesn't.
-  | other_class  // No board has a route.
+  | other_class  // Nor does the endless board have one.
   | hole
+
+// A lap of a cylinder leaves a piece where it was. So its classes are those of a piece that can
+// also make that lap as a jump, and its endless board is a cylinder with no top or bottom.
+pub spec fn with_lap(jumps: [Vector], board: Board) -> [Vector] {
+  if board.is_cylinder { jumps + [Vector { x: board.size.width, y: 0 }] } else { jumps }
+}
+
+// Returns the offsets that keep a piece in its class on this board.
+pub fn lattice_on(jumps: [Vector], board: Board) -> Lattice {
+  claim result.describes(with_lap(jumps, board))
+
+  if not board.is_cylinder { return Lattice.of(jumps) }
+  Lattice.of(jumps + [Vector { x: board.size.width, y: 0 }])
+}
 
 spec fn Status.is_true_of(
   self,
@@ -19,7 +33,7 @@ spec fn Status.is_true_of(
   start: Square,
   square: Square,
 ) -> Bool {
-  is_in_class = can_reach(jumps, point(square.x - start.x, square.y - start.y))
+  is_in_class = can_reach(with_lap(jumps, board), point(square.x - start.x, square.y - start.y))
   has_no_route = is_fewest(jumps, board, start, square, none)
   match self {
     :reached(distance) => is_fewest(jumps, board, start, square, distance)
@@ -37,7 +51,7 @@ pub fn of(jumps: [Vector], board: Board, start: Square) -> List<List<Status>> {
     every x, status in row { status.is_true_of(jumps, board, start, Square { x, y }) }
   }
 
-  lattice = Lattice.of(jumps)
+  lattice = lattice_on(jumps, board)
   distances = routes.distances_from(jumps, board, start)
   List.filled_by(board.size.height, y => List.filled_by(board.size.width, x => {
     status_of(Square { x, y }, board, start, lattice, distances)
@@ -115,18 +129,18 @@ pub fn totals(rows: [List<Status>]) -> Totals {
   Totals { reached, farthest, other_classes, cut_off }
 }
 
-// If there's a divisibility reason, no board has a route, so `route` needn't search.
+// If there's a divisibility reason, the board has no route, so `route` needn't search.
 pub proof fn obstacle_leaves_no_route(jumps: [Vector], board: Board, start: Square, end: Square) {
-  claim if rules.obstacle(Lattice.of(jumps), start.offset_to(end)) is not none {
+  claim if rules.obstacle(lattice_on(jumps, board), start.offset_to(end)) is not none {
     every walk: Walk { not is_route(jumps, board, start, end, walk.squares) }
   }
 
   prove every walk: Walk {
     if is_route(jumps, board, start, end, walk.squares) {
-      Lattice.of(jumps).has(point(end.x - start.x, end.y - start.y))
+      lattice_on(jumps, board).has(point(end.x - start.x, end.y - start.y))
     }
   } by {
-    walk_stays_in_class(jumps, Lattice.of(jumps), board, walk.squares, walk.squares.size - 1)
+    walk_stays_in_class(jumps, lattice_on(jumps, board), board, walk.squares, walk.squares.size - 1)
   }
 }
 
@@ -137,7 +151,7 @@ pub proof fn route_stays_in_class(
   start: Square,
   end: Square,
 ) {
-  require lattice.describes(jumps), are_connected(jumps, board, start, end)
+  require lattice.describes(with_lap(jumps, board)), are_connected(jumps, board, start, end)
   claim lattice.has(point(end.x - start.x, end.y - start.y))
 
   prove every walk: Walk {
@@ -156,7 +170,7 @@ proof fn walk_stays_in_class(
   squares: [Square],
   at: Int,
 ) {
-  require lattice.describes(jumps), 0 <= at < squares.size
+  require lattice.describes(with_lap(jumps, board)), 0 <= at < squares.size
   require every i in 1..squares.size { is_jump(jumps, board, squares[i - 1], squares[i]) }
   claim lattice.has(point(squares[at].x - squares[0].x, squares[at].y - squares[0].y))
 
