@@ -34,6 +34,7 @@ data Colors {
 data Route {
   size: Text?,             // the board's width and height (8x8 unless there's a drawing)
   board: cli.FileOrDash?,  // a drawing of the board, with . for a square and # for a hole
+  wrap: Bool,              // join the board's left and right edges
   from: Text,              // where to start, such as a1
   to: Text,                // where to end
 }
@@ -41,6 +42,7 @@ data Route {
 data Survey {
   size: Text?,             // the board's width and height (8x8 unless there's a drawing)
   board: cli.FileOrDash?,  // a drawing of the board, with . for a square and # for a hole
+  wrap: Bool,              // join the board's left and right edges
   from: Text,              // where to start, such as a1
 }
 
@@ -57,11 +59,15 @@ Reach is cli.Cli { to as "--to X,Y" }
 Colors is cli.Cli { size as "--size WxH", color as "--color" }
 
 Route is cli.Cli {
-  size as "--size WxH", board as "--board FILE", from as "--from SQUARE", to as "--to SQUARE"
+  size as "--size WxH",
+  board as "--board FILE",
+  wrap as "--wrap",
+  from as "--from SQUARE",
+  to as "--to SQUARE"
 }
 
 Survey is cli.Cli {
-  size as "--size WxH", board as "--board FILE", from as "--from SQUARE"
+  size as "--size WxH", board as "--board FILE", wrap as "--wrap", from as "--from SQUARE"
 }
 
 Regions is cli.Cli {
@@ -176,7 +182,8 @@ fn run(command: Command) -> Answer {
     }
     :map(words, options) => {
       (jumps, start) = (read_jumps(words), read_square(options.from))
-      on = read_board(options.size, options.board, picture_limit)
+      var on = read_board(options.size, options.board, picture_limit)
+      if options.wrap { on.join_edges() }
       check_square(start, on)
       check_picture(on.size)
       report.map(jumps, on, start)
@@ -189,7 +196,8 @@ fn run(command: Command) -> Answer {
     }
     :route(words, options) => {
       (jumps, start, end) = (read_jumps(words), read_square(options.from), read_square(options.to))
-      on = read_board(options.size, options.board, board_limit)
+      var on = read_board(options.size, options.board, board_limit)
+      if options.wrap { on.join_edges() }
       check_square(start, on)
       check_square(end, on)
       report.route(jumps, on, start, end)

@@ -360,6 +360,13 @@ test "each command passes on what it was given" (
       == result_of(report.route(jumps, drawn, start, end))
     expect run_command("regions {spelled} --board -", input: sketch.drawing())
       == result_of(report.split(jumps, drawn, false))
+
+    var joined = drawn
+    joined.join_edges()
+    expect run_command("map {spelled} --board - --wrap {from}", input: sketch.drawing())
+      == result_of(report.map(jumps, joined, start))
+    expect run_command("route {spelled} --board - --wrap {from} {to}", input: sketch.drawing())
+      == result_of(report.route(jumps, joined, start, end))
   })
 }
 
@@ -592,4 +599,107 @@ test "regions refuses what map would, and takes no start" with scenarios {
 
 test "the help lists regions" with scenarios {
   with_tool(() => { expect run_command("--help").stdout.contains("  regions ") })
+}
+
+test "route crosses the join with --wrap" with scenarios {
+  with_tool(() => {
+    expect_answer("route knight --wrap --from a1 --to h3", "1 jump: a1 h3")
+    expect_answer("route wazir --wrap --from b1 --to g1", "3 jumps: b1 a1 h1 g1")
+    expect_answer("route --wrap wazir --from g1 --to b1", "3 jumps: g1 h1 a1 b1")
+    expect_answer("route 9223372036854775807,1 1,0 --wrap --from a1 --to g3", "2 jumps: a1 h2 g3")
+  })
+}
+
+test "a cylinder's top and bottom are still edges" with scenarios {
+  with_tool(() => {
+    expect_answer("route wazir --size 1x4 --wrap --from a1 --to a4", "3 jumps: a1 a2 a3 a4")
+  })
+}
+
+test "a drawing is joined at its full width, holes included" with scenarios {
+  with_tool(() => {
+    expect_answer(
+      "route wazir --board - --wrap --from a1 --to c1",
+      "c1 is cut off from a1 by the edges. The endless board has a route.",
+      exit_code: 1,
+      input: ".#.#\n",
+    )
+    expect_answer(
+      "map ferz --board - --wrap --from a1",
+      """
+        4  . x . x
+        3  # # # #
+        2  . # . 1
+        1  0 . 2 .
+           a b c d
+
+        Reached from a1: 3 squares, in at most 2 jumps
+        In other classes (.): 6 squares
+        Cut off by the edges (x): 2 squares: b4 d4
+        """,
+      input: "....\n####\n.#..\n....\n",
+    )
+  })
+}
+
+test "a zebra reaches all of a small cylinder" with scenarios {
+  with_tool(
+    () => expect_answer(
+      "map zebra --size 5x5 --from c1 --wrap",
+      """
+        5  3 2 2 2 3
+        4  1 3 4 3 1
+        3  1 3 4 3 1
+        2  3 2 2 2 3
+        1  4 2 0 2 4
+           a b c d e
+
+        Reached from c1: 25 squares, in at most 4 jumps
+        In other classes (.): 0 squares
+        Cut off by the edges (x): 0 squares
+        """,
+    )
+  )
+}
+
+test "a ferz keeps its color only on a cylinder of even width" with scenarios {
+  with_tool(() => {
+    expect_answer(
+      "route ferz --size 4x2 --wrap --from a1 --to b1",
+      """
+        b1 can never be reached from a1, on any board.
+        For every jump, x - y is a multiple of 2, but for the offset 1,0 it is 1.
+        """,
+      exit_code: 1,
+    )
+    expect_answer("route ferz --size 3x2 --wrap --from a1 --to b1", "2 jumps: a1 c2 b1")
+    expect_answer(
+      "route ferz --size 3x1 --wrap --from a1 --to b1",
+      "b1 is cut off from a1 by the edges. The endless board has a route.",
+      exit_code: 1,
+    )
+    expect run_command("map ferz --size 3x1 --wrap --from a1").stdout.starts_with("1  0 x x\n")
+  })
+}
+
+test "--wrap changes no limit or error, and takes no value" with scenarios {
+  with_tool(() => {
+    expect_refusal("route knight --wrap --from i1 --to a1", "i1 isn't on the board")
+    expect_refusal("route wazir --wrap --board wall --from a1 --to a2", "a2 isn't on the board")
+    expect_refusal("route knight --wrap --size 281474976710657x1 --from a1 --to a1", "2^48")
+    expect_refusal("map knight --wrap --size 5000x5001 --from a1", "25,000,000")
+    expect_refusal("map knight --wrap=yes --from a1", "--wrap")
+  })
+}
+
+test "only route and map take --wrap, and their help lists it" with scenarios {
+  with_tool(() => {
+    for command in ["describe knight", "reach knight --to 1,0", "colors knight", "regions knight"] {
+      expect_refusal("{command} --wrap", "unknown option --wrap")
+    }
+
+    for command in ["route", "map"] {
+      expect run_command("{command} --help").stdout.contains("\n  --wrap ")
+    }
+  })
 }
