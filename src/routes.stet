@@ -60,17 +60,22 @@ pub spec fn is_fewest(
 }
 
 // The fewest jumps from one square to each of the others. The rows grow as squares are marked, so
-// they needn't cover the board.
-pub type Distances { rows: List<List<Size?>> }
+// they needn't cover the board. Keeping them by square is slower, but takes no room for the gaps.
+pub type Distances = in_rows(List<List<Size?>>) | by_square(Map<Square, Size>)
 
 // Returns none if the square can't be reached.
-pub fn Distances.to(self, square: Square) -> Size? { try (try @rows.get(square.y)).get(square.x) }
+pub fn Distances.to(self, square: Square) -> Size? {
+  match self {
+    :in_rows(rows) => try (try rows.get(square.y)).get(square.x)
+    :by_square(marks) => marks.get(square)
+  }
+}
 
 fn Distances.unknown(size: Dimensions) -> Distances {
   claim every square: Square { result.to(square) is none }
   claim result.fits(size)
 
-  Distances { rows: List.filled(size.height, List<Size?>.filled(size.width, none)) }
+  :in_rows(List.filled(size.height, List<Size?>.filled(size.width, none)))
 }
 
 fn Distances.set(edit self, square: Square, distance: Size) {
@@ -84,9 +89,14 @@ fn Distances.set(edit self, square: Square, distance: Size) {
 
   claim if (old self).to(square) is none { @marked() == (old self).marked() + 1 }
 
-  @rows.grow_to(square.y + 1, [])
-  @rows[square.y].grow_to(square.x + 1, none)
-  @rows[square.y][square.x] = distance
+  match edit self {
+    :in_rows(rows) => {
+      rows.grow_to(square.y + 1, [])
+      rows[square.y].grow_to(square.x + 1, none)
+      rows[square.y][square.x] = distance
+    }
+    :by_square(marks) => marks[square] = distance
+  }
 }
 
 pub fn distances_from(jumps: [Vector], board: Board, start: Square) -> Distances {
@@ -133,7 +143,7 @@ fn search(edit distances: Distances, jumps: [Vector], board: Board, start: Squar
 
     if goal is some(square) and distances.to(square) is not none { break }
 
-    proof marks_fit(distances.rows, board.size.width)
+    proof marked_fits(distances, board.size)
     spec (before, passed) = (distances, frontier)
     frontier = advance(edit distances, jumps, board, frontier, distance)
     proof search_goes_on(jumps, board, start, before, passed, distance, distances, frontier)
@@ -188,8 +198,9 @@ pub fn shortest(jumps: [Vector], board: Board, start: Square, end: Square) -> Li
   }
 
   // Jumps are reversible, so a search from the end says which way is downhill from the start.
-  // It starts with no rows, since the board may be far larger than memory.
-  var distances = Distances { rows: [] }
+  // It starts empty, since the board may be far larger than memory. So may one row, and a jump
+  // across the join lands at its far end.
+  var distances: Distances = if board.is_cylinder { :by_square(Map()) } else { :in_rows([]) }
   search(edit distances, jumps, board, end, start)
   proof no_shorter_route_back(jumps, board, start, end, distances)
   length = try distances.to(start)

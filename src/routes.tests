@@ -93,3 +93,12 @@ test "a short route is the same however far the board goes on" (
   expect shortest(jumps, Board.rectangle(Dimensions { width, height }), start, end)
     == shortest(jumps, small, start, end)
 }
+
+test "a short route crosses the join of a cylinder that's too wide to keep a row of" {
+  (width, x) = (each(1_000_000_000_000, (1 << 46) - 1, 1 << 46), each(-1, Int.max_value()))
+  board = cylinder(Board.rectangle(Dimensions { width, height: 4 }))
+  jumps = [Vector { x, y: 1 }, Vector { x: 1, y: 0 }]
+  route = List.filled_by(4, y => Square { x: y * x.floor_mod(width) % width, y })
+  expect shortest(jumps, board, route[0], route[3]) == route
+  expect shortest(jumps, board, route[3], route[0]) == route.reversed()
+}

@@ -82,6 +82,16 @@ printed '4 jumps: a1 b3 c5 d3 b2'
 # A route keeps a row from column a onward. No machine has room for this one.
 leaper 102 route wazir --size 281474976710656x1 --from ayuvzowtnyn1 --to ayuvzowtnym1
 
+# On a cylinder it keeps only the squares that it visits, so it can cross the join at any width.
+leaper 0 route wazir --wrap --size 281474976710656x1 --from b1 --to ayuvzowtnyn1
+printed '2 jumps: b1 a1 ayuvzowtnyn1'
+
+# The far side of a cylinder is half its width away, and a ferz reaches all of an odd one.
+leaper 0 route wazir --wrap --size 1000x1000 --from a1 --to sg1000
+printed '1,499 jumps: a1 '
+leaper 0 map ferz --wrap --size 4999x5001 --from a1
+printed 'Reached from a1: 24,999,999 squares'
+
 # A picture may have 25,000,000 squares, and no more.
 leaper 0 map knight --size 5000x5000 --from a1
 printed 'Reached from a1: 25,000,000 squares'

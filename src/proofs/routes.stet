@@ -1,10 +1,23 @@
 part of routes
 
 spec fn Distances.fits(self, size: Dimensions) -> Bool {
-  @rows.size <= size.height and every row in @rows { row.size <= size.width }
+  :in_rows(rows) = self else return true
+  rows.size <= size.height and every row in rows { row.size <= size.width }
 }
 
-spec fn Distances.marked(self) -> Int { marks_in(@rows) }
+spec fn Distances.marked(self) -> Int {
+  match self {
+    :in_rows(rows) => marks_in(rows)
+    :by_square(marks) => marks.size
+  }
+}
+
+proof fn marked_fits(distances: Distances, size: Dimensions) {
+  require distances.fits(size)
+  claim distances.marked() <= Size.max_items()
+
+  if distances is :in_rows(rows) { marks_fit(rows, size.width) }
+}
 
 spec fn marks_in(rows: [List<Size?>]) -> Int {
   claim result >= 0
