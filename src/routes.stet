@@ -224,6 +224,7 @@ fn neighbors(jumps: [Vector], board: Board, square: Square) -> List<Square> {
   }
 
   var found = List<Square>()
+  found.reserve(2 * jumps.size)
   for jump in jumps {
     if landing(board, square, jump) is some(next) { found.push(next) }
     if landing(board, square, jump.reversed()) is some(next) { found.push(next) }
