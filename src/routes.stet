@@ -7,16 +7,15 @@ part proofs/routes
 // The squares that a piece stands on in turn.
 pub spec data Walk { squares: List<Square> }
 
-// On a cylinder, the jump goes round as many times as it takes.
-pub spec fn leads_to(jump: Vector, board: Board, from: Square, to: Square) -> Bool {
-  x = from.x + jump.x
-  to.y == from.y + jump.y
-    and to.x == if board.is_cylinder { x.floor_mod(board.size.width) } else { x }
+// On a cylinder, columns that are any number of laps apart are the same column.
+spec fn is_same_column(board: Board, one: Int, other: Int) -> Bool {
+  if board.is_cylinder { (other - one) % board.size.width == 0 } else { one == other }
 }
 
 pub spec fn is_jump(jumps: [Vector], board: Board, from: Square, to: Square) -> Bool {
   any jump in jumps {
-    leads_to(jump, board, from, to) or leads_to(jump, board, to, from)
+    (is_same_column(board, from.x + jump.x, to.x) and to.y == from.y + jump.y)
+      or (is_same_column(board, from.x - jump.x, to.x) and to.y == from.y - jump.y)
   }
 }
 
@@ -209,6 +208,15 @@ pub fn shortest(jumps: [Vector], board: Board, start: Square, end: Square) -> Li
     invariant distances.to(square) == left and route.size == length - left + 1
     invariant is_route(jumps, board, start, square, route)
 
+    proof {
+      prove distances.has_neighbor_at(jumps, board, square, left)
+      prove every closer: Square {
+        is_jump(jumps, board, closer, square) == is_jump(jumps, board, square, closer)
+      } by {
+        jump_reverses(jumps, board, closer, square)
+      }
+    }
+
     square = neighbors(jumps, board, square).first_where(next => distances.to(next) == left)
       else panic("each square was found from one that's a jump closer")
     route.push(square)
@@ -234,6 +242,13 @@ fn neighbors(jumps: [Vector], board: Board, square: Square) -> List<Square> {
 }
 
 fn landing(board: Board, square: Square, jump: Vector) -> Square? {
+  claim every next: Square {
+    (result == next)
+      == (board.has(next)
+        and is_same_column(board, square.x + jump.x, next.x)
+        and next.y == square.y + jump.y)
+  }
+
   // The jump is compared before it's added, since the sum might overflow.
   if not (-square.y <= jump.y < board.size.height - square.y) { return none }
   width = board.size.width
@@ -277,4 +292,8 @@ pub proof fn staying_is_fewest(jumps: [Vector], board: Board, start: Square) {
 
   spec stay = Walk { squares: [start] }
   prove is_route(jumps, board, start, start, stay.squares)
+}
+
+pub proof fn jump_reverses(jumps: [Vector], board: Board, from: Square, to: Square) {
+  claim is_jump(jumps, board, from, to) == is_jump(jumps, board, to, from)
 }

@@ -2,7 +2,7 @@
 import ./board { Board, Square }
 import ./lattice { Lattice, has_difference, has_mix }
 import ./piece { Vector }
-import ./reach { can_reach, point }
+import ./reach { Point, can_reach, point }
 import ./routes { Distances, Walk, are_connected, is_fewest, is_jump, is_route }
 import ./rules
 
@@ -177,16 +177,67 @@ proof fn walk_stays_in_class(
   if at > 0 {
     walk_stays_in_class(jumps, lattice, board, squares, at - 1)
     spec (first, from, to) = (squares[0], squares[at - 1], squares[at])
-    prove every i in 0..jumps.size {
-      lattice.has(point(jumps[i].x, jumps[i].y)) and lattice.has(point(-jumps[i].x, -jumps[i].y))
-    } by {
-      reach.jump_is_reached(jumps, i)
-    }
-
+    routes.jump_reverses(jumps, board, from, to)
+    jump_stays_in_class(jumps, lattice, board, to, from)
     has_difference(
       lattice,
       point(from.x - first.x, from.y - first.y),
       point(from.x - to.x, from.y - to.y),
     )
   }
+}
+
+// A jump moves a piece by its own vector, less some number of laps.
+proof fn jump_stays_in_class(
+  jumps: [Vector],
+  lattice: Lattice,
+  board: Board,
+  from: Square,
+  to: Square,
+) {
+  require lattice.describes(with_lap(jumps, board)), is_jump(jumps, board, from, to)
+  claim lattice.has(point(to.x - from.x, to.y - from.y))
+
+  prove every i in 0..jumps.size {
+    lattice.has(point(jumps[i].x, jumps[i].y)) and lattice.has(point(-jumps[i].x, -jumps[i].y))
+  } by {
+    reach.jump_is_reached(with_lap(jumps, board), i)
+    has_mix(lattice, 0, 0)
+    has_difference(lattice, point(0, 0), point(jumps[i].x, jumps[i].y))
+  }
+
+  if board.is_cylinder {
+    prove every jump in jumps {
+      if (to.x - (from.x + jump.x)) % board.size.width == 0 and to.y == from.y + jump.y {
+        lattice.has(point(to.x - from.x, to.y - from.y))
+      }
+    } by {
+      laps_stay_in_class(jumps, lattice, board, point(jump.x, jump.y), to.x - from.x)
+    }
+
+    prove every jump in jumps {
+      if (to.x - (from.x - jump.x)) % board.size.width == 0 and to.y == from.y - jump.y {
+        lattice.has(point(to.x - from.x, to.y - from.y))
+      }
+    } by {
+      laps_stay_in_class(jumps, lattice, board, point(-jump.x, -jump.y), to.x - from.x)
+    }
+  }
+}
+
+proof fn laps_stay_in_class(
+  jumps: [Vector],
+  lattice: Lattice,
+  board: Board,
+  offset: Point,
+  x: Int,
+) {
+  require board.is_cylinder, lattice.describes(with_lap(jumps, board))
+  require lattice.has(offset), (x - offset.x) % board.size.width == 0
+  claim lattice.has(point(x, offset.y))
+
+  spec lap = Vector { x: board.size.width, y: 0 }
+  reach.start_is_reached(jumps)
+  reach.reach_extends(jumps, lap, point(0, 0), (offset.x - x) / board.size.width)
+  has_difference(lattice, offset, point(offset.x - x, 0))
 }
