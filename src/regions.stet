@@ -129,6 +129,7 @@ pub fn longest_trip(jumps: [Vector], board: Board, region: Region) -> Trip {
   var longest = Trip { start: region[0], end: region[0], length: 0 }
   proof routes.staying_is_fewest(jumps, board, region[0])
   for i, start in region {
+    // No trip from an earlier start is better.
     invariant every from in region[..i] {
       every to in region { longest.beats(jumps, board, from, to) }
     }
@@ -137,7 +138,6 @@ pub fn longest_trip(jumps: [Vector], board: Board, region: Region) -> Trip {
     for j, end in region {
       // The trip so far is a real one, and its ends have been passed, so it wins a tie.
       invariant is_fewest(jumps, board, longest.start, longest.end, longest.length)
-      invariant region.has(longest.start) and region.has(longest.end)
       invariant (longest.start == region[0] and longest.end == region[0])
         or region[..i].has(longest.start)
         or (longest.start == start and region[..j].has(longest.end))

@@ -171,7 +171,6 @@ fn advance(
     around = neighbors(jumps, board, square)
     for tried, next in around {
       invariant distances.adds(old distances, found, distance + 1)
-      invariant distances.fits(board.size)
       invariant are_past(jumps, board, frontier, found)
       invariant every earlier in frontier[..done] { distances.surrounds(jumps, board, earlier) }
       invariant every earlier in around[..tried] { distances.to(earlier) is not none }
@@ -208,6 +207,7 @@ pub fn shortest(jumps: [Vector], board: Board, start: Square, end: Square) -> Li
     invariant distances.to(square) == left and route.size == length - left + 1
     invariant is_route(jumps, board, start, square, route)
 
+    // This square was found by a jump from a closer one, and that jump can be made in reverse.
     proof {
       prove distances.has_neighbor_at(jumps, board, square, left)
       prove every closer: Square {
@@ -292,8 +292,4 @@ pub proof fn staying_is_fewest(jumps: [Vector], board: Board, start: Square) {
 
   spec stay = Walk { squares: [start] }
   prove is_route(jumps, board, start, start, stay.squares)
-}
-
-pub proof fn jump_reverses(jumps: [Vector], board: Board, from: Square, to: Square) {
-  claim is_jump(jumps, board, from, to) == is_jump(jumps, board, to, from)
 }

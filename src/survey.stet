@@ -177,7 +177,6 @@ proof fn walk_stays_in_class(
   if at > 0 {
     walk_stays_in_class(jumps, lattice, board, squares, at - 1)
     spec (first, from, to) = (squares[0], squares[at - 1], squares[at])
-    routes.jump_reverses(jumps, board, from, to)
     jump_stays_in_class(jumps, lattice, board, to, from)
     has_difference(
       lattice,
@@ -202,7 +201,6 @@ proof fn jump_stays_in_class(
     lattice.has(point(jumps[i].x, jumps[i].y)) and lattice.has(point(-jumps[i].x, -jumps[i].y))
   } by {
     reach.jump_is_reached(with_lap(jumps, board), i)
-    has_mix(lattice, 0, 0)
     has_difference(lattice, point(0, 0), point(jumps[i].x, jumps[i].y))
   }
 

@@ -35,7 +35,6 @@ proof fn ends_can_move(lattice: Lattice, a: Square, one: Square, b: Square, othe
   require lattice.has(offset(a, one)), lattice.has(offset(b, other))
   claim lattice.has(offset(one, other)) == lattice.has(offset(a, b))
 
-  has_difference(lattice, offset(a, a), offset(a, one))
   has_difference(lattice, offset(a, a), offset(b, other))
   if lattice.has(offset(a, b)) { has_difference(lattice, offset(a, b), offset(a, one)) }
 

@@ -142,8 +142,6 @@ proof fn search_goes_on(
   require every square in frontier { after.surrounds(jumps, board, square) }
   claim after.is_traceable(jumps, board, start)
   claim after.is_searched_to(jumps, board, found, distance + 1)
-
-  prove every square in found { after.has_neighbor_at(jumps, board, square, distance) }
 }
 
 // Along any route, from either end, the distance grows by at most 1 with each jump.
@@ -263,6 +261,10 @@ proof fn finished_is_fewest(jumps: [Vector], board: Board, start: Square, distan
       grows_slowly(jumps, board, start, distances, walk.squares, walk.squares.size - 1)
     }
   }
+}
+
+proof fn jump_reverses(jumps: [Vector], board: Board, from: Square, to: Square) {
+  claim is_jump(jumps, board, from, to) == is_jump(jumps, board, to, from)
 }
 
 proof fn route_reverses(jumps: [Vector], board: Board, start: Square, end: Square) {
