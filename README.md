@@ -82,6 +82,16 @@ endless board, but that the edges or holes cut off.
     In other classes (.): 0 squares
     Cut off by the edges (x): 9 squares: a1 e1 c2 b3 c3 d3 c4 a5 e5
 
+For cylinder chess, `route` and `map` take `--wrap`, which joins the board's left and right edges. A
+drawing is joined at its full width, holes included. A jump goes round as many times as it takes,
+and the top and bottom are still edges.
+
+    $ leaper route wazir --wrap --from b1 --to g1
+    3 jumps: b1 a1 h1 g1
+
+The join can merge classes: a ferz changes color if the width is odd. So with `--wrap`, "the endless
+board" and "any board" mean cylinders of your board's width, and the classes are theirs.
+
 `regions` has no start. It letters each region, which is all the squares that the piece can travel
 between on this board, and takes `--color` as `colors` does.
 
@@ -110,7 +120,9 @@ The exit code is 1 if `reach` or `route` finds no way, 2 for bad input, and 3 if
 all in memory: a knight's map of 5000x5000 takes about 500 MB and 4 seconds, and a very thin
 picture, or one with millions of classes, can take 4 GB. `route` stops searching when it arrives, so
 a short route is quick even on 100,000 by 100,000. It keeps each row that it visits from column a
-onward, so a long search, or squares that are millions from a1, can still take gigabytes.
+onward, so a long search, or squares that are millions from a1, can still take gigabytes. With
+`--wrap` it keeps only the squares that it visits, so a short route is quick at any width, but a
+long search costs more: a knight's across 5000x5000 takes about 1 GB and 4 seconds.
 
 `regions` refuses a board of more than 10,000 squares, holes included, since it searches from every
 square. A knight takes about 0.1 seconds on 36x36, and about 5 seconds on 100x100. The time grows
@@ -152,6 +164,9 @@ These are proved, for any piece and board.
 - Each distance on a map is the fewest jumps, and a square counts as cut off exactly when the
   endless board has a route to it and this board doesn't. The totals, and the list of squares that
   are cut off, agree with those.
+- Both of those hold on a cylinder, where a jump is counted round the join, and the endless board is
+  the one on which a whole lap is a jump too. A divisibility reason is then true of that lap as
+  well. Joining the edges adds and removes no square, and on a flat board no jump crosses an edge.
 
 **Regions**
 - Two squares get the same letter exactly when the piece has a route between them on that board, and
@@ -182,10 +197,11 @@ The proofs stop at the values that are put into words and pictures. These are on
   text back for generated pieces and boards, and check it against slow models that share none of the
   program's logic.
 - That each name in the table is the well-known leaper.
-- That each command is handed the right options, and its exit code and error messages.
+- That each command is handed the right options, such as whether to join the edges, and its exit
+  code and error messages.
 - The order of the jumps, of the letters and of the squares that are cut off, and the paints.
-- That a short route doesn't search the rest of the board, and that one along an impossibly long
-  row exits with 102.
+- That a short route doesn't search the rest of the board, even across the widest cylinder's join,
+  and that one along an impossibly long flat row exits with 102.
 - That a picture of just 25,000,000 squares is drawn, and that no size hides a mistyped jump or
   square.
 - That `regions` finishes on 100x100 and 10000x1, and takes under a second for a knight on 36x36.
