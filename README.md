@@ -164,9 +164,11 @@ These are proved, for any piece and board.
 - Each distance on a map is the fewest jumps, and a square counts as cut off exactly when the
   endless board has a route to it and this board doesn't. The totals, and the list of squares that
   are cut off, agree with those.
-- Both of those hold on a cylinder, where a jump is counted round the join, and the endless board is
-  the one on which a whole lap is a jump too. A divisibility reason is then true of that lap as
-  well. Joining the edges adds and removes no square, and on a flat board no jump crosses an edge.
+- Those rules for routes and maps also hold with `--wrap`, where a jump may cross the join. Joining
+  the edges adds and removes no square. On a flat board, no jump crosses an edge.
+- With `--wrap`, "never" and "another class" are proved only for cylinders as wide as your board,
+  though `route` says "on any board". Another width may have a route. "The endless board" is then a
+  cylinder of your width, with no top, bottom or holes.
 
 **Regions**
 - Two squares get the same letter exactly when the piece has a route between them on that board, and
@@ -175,10 +177,10 @@ These are proved, for any piece and board.
 - A longest trip's shortest route takes just the jumps that it's said to, and no two squares of its
   region are farther apart. Of trips that tie, it has the first start, and then the first end. It
   has no jumps just when its region has one square.
-- The earliest region of each region's class is found, and the count of the board's classes is
-  exact.
+- The region named in "cut off from A" is the first one in the same class. The count of the board's
+  classes is exact.
 - On a board with several regions, a leap is listed exactly when adding it leaves one region. Each
-  is listed once, by M² + N² and then by M.
+  is listed once, shortest first. Of leaps `M:N` that tie, the one with the smaller M is first.
 
 **Finishing**
 - `map` and `colors` never start on a picture of more than 25,000,000 squares, nor `regions` on a
@@ -189,16 +191,15 @@ These are proved, for any piece and board.
 
 The proofs stop at the values that are put into words and pictures. These are only tested:
 - That `describe`, `colors`, `map` and `regions` put your piece and board to the proved code, and
-  show all of its answer, such as each condition under "Reaches". For `reach` and `route`, it's
-  proved of the yes or no, the reason for a no, and the route.
+  show all of its answer, such as each condition under "Reaches". For `reach` and `route`, the proof
+  goes as far as choosing yes or no, and the reason or the route to print.
 - When `regions` writes "stuck on", "cut off" or "none is needed", given those answers.
-- The wording: how a reason, a "Reaches" line, a basis, an extra jump, a route, a trip or a total
-  is written, and that each value, letter and mark is put in its right place. The tests read the
-  text back for generated pieces and boards, and check it against slow models that share none of the
-  program's logic.
+- The wording of every answer, even "can be reached" and "can never be reached", and that each
+  value, letter and mark is put in its right place. The tests read the text back for generated
+  pieces and boards, and check it against slow models that share none of the program's logic.
 - That each name in the table is the well-known leaper.
-- That each command is handed the right options, such as whether to join the edges, and its exit
-  code and error messages.
+- That each command is handed what you gave it, such as the drawing's file, the start and the end,
+  and whether to join the edges. Its exit code and error messages are only tested too.
 - The order of the jumps, of the letters and of the squares that are cut off, and the paints.
 - That a short route doesn't search the rest of the board, even across the widest cylinder's join,
   and that one along an impossibly long flat row exits with 102.
