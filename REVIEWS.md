@@ -54,3 +54,39 @@ Times are from `stet build`, with memory limited to 10 GB.
   of source lines. Without a limit, they could fill the machine. Should `leaper` give up sooner?
 - **`regions` is slow for a piece with many leaps,** as README.md says. A rook, written as `0:1` to
   `0:99`, takes 124 s on 100x100, and prints nothing until the end. A queen on 36x36 takes 1.4 s.
+
+## 2027-01-09, again, at 201e9db
+No wrong answer was found. There's one more bug in what `route` costs, this time on a smaller board.
+The code hasn't changed since the review above, so its bugs and questions stand, and weren't rerun.
+Times are from `stet release`, with memory limited to 10 GB.
+
+**Tried**
+- 600 random pieces on larger drawings (up to 32x32, 760x1 and 2x130, and up to nine tenths holes).
+  The letters, longest trips and extra leaps of `regions`, and the distances with `--wrap`, agreed
+  with a separate checker. Turning a cylinder turned its map.
+- The same pieces through all six commands, against a build from before `--wrap` (ff4dd26). Every
+  answer was the same, byte for byte. Each printed basis and extra jump worked when typed back in.
+- 400 pieces built so that the shortest extra jumps all fail, and the largest Fibonacci jumps.
+- The release build's leave to read `--board`: given twice, through `..` after a link, as
+  `/dev/fd/N`, and with names such as `./-` and `x=y`.
+- Pipes that don't block, a socket, a drawing typed at a terminal, a limit on the output's size,
+  and signals in the middle of the work.
+- `regions` on 10,000 squares with up to 10,000 regions (under 4 s), pictures of 25,000,000 classes
+  (under 10 s), and rooks and nightriders written out as leaps.
+
+### Bug
+**4. For a piece with many leaps, a route of 2 or 3 jumps takes minutes, or runs out of memory.**
+Here are a nightrider on a cylinder, and a rook:
+
+    leaper route $(for n in $(seq 499); do echo $n:$((2*n)); done) --wrap --size 1000x1000 --from sf500 --to sg500
+    leaper route $(seq -f 0:%g 19999) --size 20000x20000 --from a1 --to b2
+
+- Right answer: 3 jumps and 2 jumps, in seconds. README.md says that `route` "stops searching when
+  it arrives, so a short route is quick", and with `--wrap` "at any width". It warns of many leaps
+  only for `regions`. A separate Python script finds the nightrider's 3 in 0.2 s, and `map --wrap`
+  gives the distance to all 1,000,000 squares in 18 s.
+- What it did: gave the nightrider's 3 jumps after 131 s (11 s without `--wrap`). On a flat
+  3000x3000, with leaps up to 1499:2998, ber1500 to bes1500 had no answer after 280 s. The rook
+  exited with 102 after 15 s, and did so with the ends swapped too.
+- This is akin to bug 2, but try it separately after a fix. The nightrider's board is a 25th of what
+  `map` allows, and takes only 60 MB. Unlike bug 1, the rook's squares are in columns a and b.
