@@ -620,7 +620,7 @@ test "a drawing is joined at its full width, holes included" with scenarios {
   with_tool(() => {
     expect_answer(
       "route wazir --board - --wrap --from a1 --to c1",
-      "c1 is cut off from a1 by the edges. The endless board has a route.",
+      "c1 is cut off from a1 by the edges. The endless cylinder of width 4 has a route.",
       exit_code: 1,
       input: ".#.#\n",
     )
@@ -667,7 +667,7 @@ test "a ferz keeps its color only on a cylinder of even width" with scenarios {
     expect_answer(
       "route ferz --size 4x2 --wrap --from a1 --to b1",
       """
-        b1 can never be reached from a1, on any board.
+        b1 can never be reached from a1, on any cylinder of width 4.
         For every jump, x - y is a multiple of 2, but for the offset 1,0 it is 1.
         """,
       exit_code: 1,
@@ -675,10 +675,36 @@ test "a ferz keeps its color only on a cylinder of even width" with scenarios {
     expect_answer("route ferz --size 3x2 --wrap --from a1 --to b1", "2 jumps: a1 c2 b1")
     expect_answer(
       "route ferz --size 3x1 --wrap --from a1 --to b1",
-      "b1 is cut off from a1 by the edges. The endless board has a route.",
+      "b1 is cut off from a1 by the edges. The endless cylinder of width 3 has a route.",
       exit_code: 1,
     )
     expect run_command("map ferz --size 3x1 --wrap --from a1").stdout.starts_with("1  0 x x\n")
+  })
+}
+
+test "with --wrap, a refusal names the cylinder's width, holes included" with scenarios {
+  with_tool(() => {
+    route = "route ferz --from a1 --to b1"
+    never_on = "b1 can never be reached from a1, on any"
+    reason = "For every jump, x - y is a multiple of 2, but for the offset 1,0 it is 1."
+    expect_answer("{route} --size 7x8", "{never_on} board.\n{reason}", exit_code: 1)
+    expect_answer("{route} --wrap", "{never_on} cylinder of width 8.\n{reason}", exit_code: 1)
+    expect_answer(
+      "{route} --wrap --board -",
+      "{never_on} cylinder of width 4.\n{reason}",
+      exit_code: 1,
+      input: "...#\n...#\n",
+    )
+    expect_answer(
+      "{route} --wrap --size 1000x1",
+      "{never_on} cylinder of width 1000.\n{reason}",
+      exit_code: 1,
+    )
+    expect_answer(
+      "{route} --wrap --size 1001x1",
+      "b1 is cut off from a1 by the edges. The endless cylinder of width 1001 has a route.",
+      exit_code: 1,
+    )
   })
 }
 
