@@ -185,6 +185,8 @@ pub fn route(jumps: [Vector], board: Board, start: Square, end: Square) -> Answe
     }
   }
 
+  claim if result.is_negative { is_true_as_worded(result.text, jumps, board, start, end) }
+
   offset = start.offset_to(end)
   proof survey.obstacle_leaves_no_route(jumps, board, start, end)
   if rules.obstacle(survey.lattice_on(jumps, board), offset) is some(rule) {
@@ -195,6 +197,34 @@ pub fn route(jumps: [Vector], board: Board, start: Square, end: Square) -> Answe
   squares = routes.shortest(jumps, board, start, end)
     else return Answer { text: cut_off_text(start, end), is_negative: true }
   Answer { text: route_text(squares) }
+}
+
+// A refusal that speaks of "board" agrees with `reach`, and one that speaks of a cylinder is true
+// at the width that it names.
+spec fn is_true_as_worded(
+  text: Str,
+  jumps: [Vector],
+  board: Board,
+  start: Square,
+  end: Square,
+) -> Bool {
+  (offset, width) = (point(end.x - start.x, end.y - start.y), board.size.width)
+  says(text, start, end, "board", can_reach(jumps, offset))
+    or says(
+      text,
+      start,
+      end,
+      "cylinder of width {width}",
+      can_reach(jumps + [Vector { x: width, y: 0 }], offset),
+    )
+}
+
+spec fn says(text: Str, start: Square, end: Square, place: Str, has_route: Bool) -> Bool {
+  if has_route {
+    text == "{end} is cut off from {start} by the edges. The endless {place} has a route.\n"
+  } else {
+    text.starts_with("{end} can never be reached from {start}, on any {place}.\n")
+  }
 }
 
 fn cut_off_text(start: Square, end: Square) -> Text {

@@ -206,6 +206,30 @@ fn jumps_on(words: Words, sketch: Sketch, wraps: Bool) -> List<Vector> {
   jumps + model.round_the_join(jumps, width) + [Vector { x: width, y: 0 }]
 }
 
+// Takes a refusal at its word: it has to be true of the place that it names, whatever was searched.
+// Returns that place.
+fn expect_true_refusal(text: Str, jumps: [Vector], start: Square, end: Square) -> Text {
+  (from, to, offset) = (square_name(start), square_name(end), offset_between(start, end))
+  is_cut_off = text.contains(" is cut off ")
+  said = if is_cut_off {
+    blanks(text, "{to} is cut off from {from} by the edges. The endless _ has a route.\n")
+  } else {
+    blanks(text, "{to} can never be reached from {from}, on any _.\n_")
+  }
+
+  var steps = copy jumps
+  if said[0] == "board" {
+    expect reach(jumps, offset).is_negative != is_cut_off
+  } else {
+    width = blanks(said[0], "cylinder of width _")[0].to_int() else panic("{said[0]} has no width")
+    steps += model.round_the_join(jumps, width) + [Vector { x: width, y: 0 }]
+  }
+
+  expect reaches(steps.map(jump => far(jump)), far(offset)) == is_cut_off
+  if not is_cut_off { expect_true_reason(said[1], steps, offset) }
+  said[0]
+}
+
 test "a printed route is legal and shortest, and a refusal is true" (words: Words, sketch: Sketch) {
   wraps = each(false, true)
   jumps = jumps_on(words, sketch, wraps)
@@ -214,7 +238,6 @@ test "a printed route is legal and shortest, and a refusal is true" (words: Word
   distances = model.slow_distances(jumps, squares, start)
   for end in squares {
     answer = route(model.jumps_of(words), board_of(sketch, wraps), start, end)
-    (from, to, offset) = (square_name(start), square_name(end), offset_between(start, end))
     expect answer.is_negative != distances.has(end)
     if distances.get(end) is some(distance) {
       said = blanks(answer.text, "_: _\n")
@@ -222,12 +245,9 @@ test "a printed route is legal and shortest, and a refusal is true" (words: Word
       expect reader.count(said[0], "jump") == distance and walk.size == distance + 1
       expect walk.first() == start and walk.last() == end
       for at in 1..walk.size { expect model.is_one_jump(jumps, walk[at - 1], walk[at]) }
-    } else if reaches(jumps.map(jump => far(jump)), far(offset)) {
-      expect answer.text
-        == "{to} is cut off from {from} by the edges. The endless board has a route.\n"
     } else {
-      said = blanks(answer.text, "{to} can never be reached from {from}, on any board.\n_")
-      expect_true_reason(said[0], jumps, offset)
+      place = expect_true_refusal(answer.text, model.jumps_of(words), start, end)
+      expect place == if wraps { "cylinder of width {sketch.shape.sides().0}" } else { "board" }
     }
   }
 }
