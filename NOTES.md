@@ -1,11 +1,7 @@
 # Notes
 
 ## Open questions
-- With `--wrap`, what are "another class" and "the endless board"? The join can merge classes: on a
-  cylinder of odd width, a ferz changes color. So both are taken to be those of a cylinder that's as
-  wide as my board, with no top, bottom or holes. The answers keep today's words, as the ticket
-  asks. So there, "on any board" means any cylinder of that width, and "The endless board has a
-  route" may be said of an offset that `reach` refuses. Should those sentences name the cylinder?
+None.
 
 ## Rules that must always hold
 1. If I'm told that a square can never be reached, I get a divisibility reason that is true of every
@@ -28,6 +24,8 @@
 13. On a board with several regions, a leap is listed exactly when adding it leaves one region.
 14. With `--wrap`, each step of a route is one of my piece's jumps, counted round the join, and
     lands on a square of my board. Without it, no jump crosses an edge.
+15. If `route` says "on any board" or "The endless board", then `reach` agrees about that offset. If
+    it names a cylinder, what it says is true at that width.
 
 ## Other rules
 - `1,2` is one vector and its reverse, with no mirror images. `1:2` is all eight directions.

@@ -89,8 +89,13 @@ and the top and bottom are still edges.
     $ leaper route wazir --wrap --from b1 --to g1
     3 jumps: b1 a1 h1 g1
 
-The join can merge classes: a ferz changes color if the width is odd. So with `--wrap`, "the endless
-board" and "any board" mean cylinders of your board's width, and the classes are theirs.
+The join can merge classes: a ferz changes color if the width is odd. So with `--wrap`, the classes
+are those of an endless cylinder of your board's width, which has no top, bottom or holes. `route`
+names that width when it finds no way, since another might suit the piece.
+
+    $ leaper route ferz --wrap --from a1 --to b1
+    b1 can never be reached from a1, on any cylinder of width 8.
+    For every jump, x - y is a multiple of 2, but for the offset 1,0 it is 1.
 
 `regions` has no start. It letters each region, which is all the squares that the piece can travel
 between on this board, and takes `--color` as `colors` does.
@@ -166,9 +171,9 @@ These are proved, for any piece and board.
   are cut off, agree with those.
 - Those rules for routes and maps also hold with `--wrap`, where a jump may cross the join. Joining
   the edges adds and removes no square. On a flat board, no jump crosses an edge.
-- With `--wrap`, "never" and "another class" are proved only for cylinders as wide as your board,
-  though `route` says "on any board". Another width may have a route. "The endless board" is then a
-  cylinder of your width, with no top, bottom or holes.
+- With `--wrap`, the endless cylinder of your board's width takes the endless board's place in those
+  rules. If `route` says "on any board" or "The endless board", then `reach` agrees about that
+  offset. If it names a cylinder, what it says is true at that width.
 
 **Regions**
 - Two squares get the same letter exactly when the piece has a route between them on that board, and
@@ -194,9 +199,10 @@ The proofs stop at the values that are put into words and pictures. These are on
   show all of its answer, such as each condition under "Reaches". For `reach` and `route`, the proof
   goes as far as choosing yes or no, and the reason or the route to print.
 - When `regions` writes "stuck on", "cut off" or "none is needed", given those answers.
-- The wording of every answer, even "can be reached" and "can never be reached", and that each
-  value, letter and mark is put in its right place. The tests read the text back for generated
-  pieces and boards, and check it against slow models that share none of the program's logic.
+- The wording of every answer but the first line of `route`'s refusals, even the yes and no of
+  `reach`, and that each value, letter and mark is put in its right place. The tests read the text
+  back for generated pieces and boards, and check it against slow models that share none of the
+  program's logic.
 - That each name in the table is the well-known leaper.
 - That each command is handed what you gave it, such as the drawing's file, the start and the end,
   and whether to join the edges. Its exit code and error messages are only tested too.

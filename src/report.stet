@@ -176,7 +176,7 @@ pub fn route(jumps: [Vector], board: Board, start: Square, end: Square) -> Answe
 
   claim if result.is_negative {
     if can_reach(with_lap(jumps, board), point(end.x - start.x, end.y - start.y)) {
-      result.text == cut_off_text(start, end)
+      result.text == cut_off_text(board, start, end)
     } else {
       ends_with_reason(result.text, with_lap(jumps, board), Vector {
         x: end.x - start.x,
@@ -190,12 +190,12 @@ pub fn route(jumps: [Vector], board: Board, start: Square, end: Square) -> Answe
   offset = start.offset_to(end)
   proof survey.obstacle_leaves_no_route(jumps, board, start, end)
   if rules.obstacle(survey.lattice_on(jumps, board), offset) is some(rule) {
-    text = "{end} can never be reached from {start}, on any board.\n{reason_text(rule, offset)}"
-    return Answer { text, is_negative: true }
+    verdict = "{end} can never be reached from {start}, on any {kind_text(board)}.\n"
+    return Answer { text: verdict + reason_text(rule, offset), is_negative: true }
   }
 
   squares = routes.shortest(jumps, board, start, end)
-    else return Answer { text: cut_off_text(start, end), is_negative: true }
+    else return Answer { text: cut_off_text(board, start, end), is_negative: true }
   Answer { text: route_text(squares) }
 }
 
@@ -227,8 +227,13 @@ spec fn says(text: Str, start: Square, end: Square, place: Str, has_route: Bool)
   }
 }
 
-fn cut_off_text(start: Square, end: Square) -> Text {
-  "{end} is cut off from {start} by the edges. The endless board has a route.\n"
+fn cut_off_text(board: Board, start: Square, end: Square) -> Text {
+  "{end} is cut off from {start} by the edges. The endless {kind_text(board)} has a route.\n"
+}
+
+// Names the boards that share this one's classes. A cylinder's depend on its width.
+fn kind_text(board: Board) -> Text {
+  if board.is_cylinder { "cylinder of width {board.size.width}" } else { "board" }
 }
 
 fn route_text(squares: [Square]) -> Text {
