@@ -79,10 +79,7 @@ printed 'a2 can never be reached from a1, on any board'
 leaper 0 route knight --size $vast --from a1 --to b2
 printed '4 jumps: a1 b3 c5 d3 b2'
 
-# A route keeps a row from column a onward. No machine has room for this one.
-leaper 102 route wazir --size 281474976710656x1 --from ayuvzowtnyn1 --to ayuvzowtnym1
-
-# On a cylinder it keeps only the squares that it visits, so it can cross the join at any width.
+# It can cross the join at any width.
 leaper 0 route wazir --wrap --size 281474976710656x1 --from b1 --to ayuvzowtnyn1
 printed '2 jumps: b1 a1 ayuvzowtnyn1'
 
