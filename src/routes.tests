@@ -94,6 +94,28 @@ test "a short route is the same however far the board goes on" (
     == shortest(jumps, small, start, end)
 }
 
+// Three small jumps go no more than 12 squares, so from 12,12 they stay inside 25x25. The route is
+// moved to a drawn place on boards where nothing can be kept for each row or column before it.
+test "a short route is the same wherever it lies" (
+  pairs: SmallPiece,
+  right: Size,
+  up: Size,
+  pick: u8,
+) {
+  (width, height) = each((1 << 43, 25), (25, 1 << 43), (1 << 24, 1 << 24))
+  (jumps, start) = (model.vectors(pairs), Square { x: 12, y: 12 })
+  small = Board.rectangle(Dimensions { width: 25, height: 25 })
+  distances = distances_from(jumps, small, start)
+  ends = small.squares().filter(square => distances.to(square) is some(distance) and distance <= 3)
+  route = shortest(jumps, small, start, ends[Int(pick) % ends.size]) else panic("it was reached")
+
+  // Drawn numbers tend to be small, so these count back from the far corner.
+  (x, y) = (width - 25 - right % (width - 24), height - 25 - up % (height - 24))
+  moved = route.map(square => Square { x: square.x + x, y: square.y + y })
+  large = Board.rectangle(Dimensions { width, height })
+  expect shortest(jumps, large, moved[0], moved[moved.size - 1]) == moved
+}
+
 test "a short route crosses the join of a cylinder that's too wide to keep a row of" {
   (width, x) = (each(1_000_000_000_000, (1 << 46) - 1, 1 << 46), each(-1, Int.max_value()))
   board = cylinder(Board.rectangle(Dimensions { width, height: 4 }))
