@@ -1,5 +1,6 @@
 // Finds the fewest jumps on a finite board. Only the square that a jump lands on has to be there.
 import ./board { Board, Dimensions, Square }
+import ./marks { Marks }
 import ./piece { Vector }
 
 part proofs/routes
@@ -58,46 +59,32 @@ pub spec fn is_fewest(
   }
 }
 
-// The fewest jumps from one square to each of the others. The rows grow as squares are marked, so
-// they needn't cover the board. Keeping them by square is slower, but takes no room for the gaps.
-pub type Distances = in_rows(List<List<Size?>>) | by_square(Map<Square, Size>)
+// The fewest jumps from one square to each of the others.
+pub type Distances { rows: List<List<Size?>> }
 
 // Returns none if the square can't be reached.
-pub fn Distances.to(self, square: Square) -> Size? {
-  match self {
-    :in_rows(rows) => try (try rows.get(square.y)).get(square.x)
-    :by_square(marks) => marks.get(square)
-  }
-}
+pub fn Distances.to(self, square: Square) -> Size? { try (try @rows.get(square.y)).get(square.x) }
 
 fn Distances.unknown(size: Dimensions) -> Distances {
   claim every square: Square { result.to(square) is none }
   claim result.fits(size)
 
-  :in_rows(List.filled(size.height, List<Size?>.filled(size.width, none)))
+  Distances { rows: List.filled(size.height, List<Size?>.filled(size.width, none)) }
 }
 
 fn Distances.set(edit self, square: Square, distance: Size) {
+  proved require square.y < @rows.size, square.x < @rows[square.y].size
   claim every other: Square {
     @to(other) == if other == square { some(distance) } else { (old self).to(other) }
   }
 
-  claim every size: Dimensions {
-    if (old self).fits(size) and square.x < size.width and square.y < size.height { @fits(size) }
-  }
-
+  claim every size: Dimensions { @fits(size) == (old self).fits(size) }
   claim if (old self).to(square) is none { @marked() == (old self).marked() + 1 }
 
-  match edit self {
-    :in_rows(rows) => {
-      rows.grow_to(square.y + 1, [])
-      rows[square.y].grow_to(square.x + 1, none)
-      rows[square.y][square.x] = distance
-    }
-    :by_square(marks) => marks[square] = distance
-  }
+  @rows[square.y][square.x] = distance
 }
 
+// Searches the whole board breadth first, one distance at a time.
 pub fn distances_from(jumps: [Vector], board: Board, start: Square) -> Distances {
   require board.has(start)
   claim every end: Square { is_fewest(jumps, board, start, end, result.to(end)) }
@@ -109,23 +96,7 @@ pub fn distances_from(jumps: [Vector], board: Board, start: Square) -> Distances
   claim terminates
   claim never panics
 
-  // Making room for the whole board at once takes less memory than growing to it.
   var distances = Distances.unknown(board.size)
-  search(edit distances, jumps, board, start, none)
-  proof finished_is_fewest(jumps, board, start, distances)
-  distances
-}
-
-// Searches breadth first, one distance at a time, and stops early if it gets to the goal.
-fn search(edit distances: Distances, jumps: [Vector], board: Board, start: Square, goal: Square?) {
-  proved require board.has(start), distances.fits(board.size)
-  proved require every square: Square { distances.to(square) is none }
-  claim distances.is_traceable(jumps, board, start)
-  claim distances.is_finished(jumps, board, start)
-    or (goal is some(square) and distances.is_settled_to(jumps, board, square))
-  claim terminates
-  claim never panics
-
   distances.set(start, 0)
   var frontier: List<Square> = [start], distance: Size = 0
   while not frontier.is_empty() {
@@ -140,14 +111,15 @@ fn search(edit distances: Distances, jumps: [Vector], board: Board, start: Squar
     invariant distance + min(frontier.size, 1) <= distances.marked()
     decreases Size.max_items() - distance
 
-    if goal is some(square) and distances.to(square) is not none { break }
-
-    proof marked_fits(distances, board.size)
+    proof marks_fit(distances.rows, board.size.width)
     spec (before, passed) = (distances, frontier)
     frontier = advance(edit distances, jumps, board, frontier, distance)
     proof search_goes_on(jumps, board, start, before, passed, distance, distances, frontier)
     distance += 1
   }
+
+  proof finished_is_fewest(jumps, board, start, distances)
+  distances
 }
 
 // Marks and returns the new squares that are one jump past the frontier, which is `distance` away.
@@ -196,28 +168,49 @@ pub fn shortest(jumps: [Vector], board: Board, start: Square, end: Square) -> Li
   }
 
   // Jumps are reversible, so a search from the end says which way is downhill from the start.
-  // It starts empty, since the board may be far larger than memory. So may one row, and a jump
-  // across the join lands at its far end.
-  var distances: Distances = if board.is_cylinder { :by_square(Map()) } else { :in_rows([]) }
-  search(edit distances, jumps, board, end, start)
-  proof no_shorter_route_back(jumps, board, start, end, distances)
-  length = try distances.to(start)
-  var route: List<Square> = [start], square = start
-  for left in reverse 0..length {
-    invariant distances.to(square) == left and route.size == length - left + 1
-    invariant is_route(jumps, board, start, square, route)
+  var search = Search.from(end)
+  while search.marks.get(start) is none {
+    if search.frontier.is_empty() { return none }
+    search.widen(jumps, board)
+  }
 
-    // This square was found by a jump from a closer one, and that jump can be made in reverse.
-    proof {
-      prove distances.has_neighbor_at(jumps, board, square, left)
-      prove every closer: Square {
-        is_jump(jumps, board, closer, square) == is_jump(jumps, board, square, closer)
-      } by {
-        jump_reverses(jumps, board, closer, square)
+  search.way_back(jumps, board, start)
+}
+
+// A breadth-first search of a board that may be far larger than memory. The frontier's squares are
+// `depth` jumps from the origin. Each square so far is marked with its distance modulo 3, which is
+// enough to tell the way back, since a jump changes the distance by at most 1.
+type Search { marks: Marks, frontier: List<Square>, depth: Int }
+
+fn Search.from(origin: Square) -> Search {
+  var marks = Marks.new()
+  marks.set(origin, 0)
+  Search { marks, frontier: [origin], depth: 0 }
+}
+
+// Moves the frontier one jump farther.
+fn Search.widen(edit self, jumps: [Vector], board: Board) {
+  passed = replace(edit @frontier, [])
+  @depth += 1
+  mark = @depth % 3
+  for square in passed {
+    // Listing each square's neighbors first would make a long search a quarter slower.
+    for jump in jumps {
+      for step in [jump, jump.reversed()] {
+        next = landing(board, square, step) else continue
+        if @marks.get(next) is not none { continue }
+        @marks.set(next, mark)
+        @frontier.push(next)
       }
     }
+  }
+}
 
-    square = neighbors(jumps, board, square).first_where(next => distances.to(next) == left)
+// Returns a shortest route to the origin, from a square of the frontier.
+fn Search.way_back(self, jumps: [Vector], board: Board, start: Square) -> List<Square> {
+  var route: List<Square> = [start], square = start
+  for left in reverse 0..@depth {
+    square = neighbors(jumps, board, square).first_where(next => @marks.get(next) == left % 3)
       else panic("each square was found from one that's a jump closer")
     route.push(square)
   }

@@ -1,23 +1,10 @@
 part of routes
 
 spec fn Distances.fits(self, size: Dimensions) -> Bool {
-  :in_rows(rows) = self else return true
-  rows.size <= size.height and every row in rows { row.size <= size.width }
+  @rows.size == size.height and every row in @rows { row.size == size.width }
 }
 
-spec fn Distances.marked(self) -> Int {
-  match self {
-    :in_rows(rows) => marks_in(rows)
-    :by_square(marks) => marks.size
-  }
-}
-
-proof fn marked_fits(distances: Distances, size: Dimensions) {
-  require distances.fits(size)
-  claim distances.marked() <= Size.max_items()
-
-  if distances is :in_rows(rows) { marks_fit(rows, size.width) }
-}
+spec fn Distances.marked(self) -> Int { marks_in(@rows) }
 
 spec fn marks_in(rows: [List<Size?>]) -> Int {
   claim result >= 0
@@ -76,11 +63,6 @@ spec fn Distances.is_smooth_below(self, jumps: [Vector], board: Board, limit: In
       }
     }
   }
-}
-
-// The goal is marked, and every jump from a closer square has been tried.
-spec fn Distances.is_settled_to(self, jumps: [Vector], board: Board, goal: Square) -> Bool {
-  @to(goal) is some(limit) and @is_smooth_below(jumps, board, limit)
 }
 
 // The frontier has the farthest squares so far, and only their jumps remain to be tried.
@@ -164,26 +146,6 @@ proof fn grows_slowly(
 
   if at > 0 {
     grows_slowly(jumps, board, start, distances, squares, at - 1)
-  }
-}
-
-proof fn no_shorter_route_back(
-  jumps: [Vector],
-  board: Board,
-  start: Square,
-  end: Square,
-  distances: Distances,
-) {
-  require distances.is_traceable(jumps, board, end)
-  require distances.is_finished(jumps, board, end) or distances.is_settled_to(jumps, board, start)
-  claim every walk: Walk {
-    if is_route(jumps, board, start, end, walk.squares) {
-      distances.to(start) is some(d) and d < walk.squares.size
-    }
-  } by {
-    if not (distances.to(start) is some(d) and d < walk.squares.size) {
-      grows_slowly(jumps, board, end, distances, walk.squares, walk.squares.size - 1)
-    }
   }
 }
 
