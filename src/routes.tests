@@ -1,3 +1,4 @@
+import random
 import ./board { parse_drawing }
 import ./model { Short, Sketch, SmallPiece, Words, is_one_jump, slow_distances }
 import ./piece
@@ -123,4 +124,23 @@ test "a short route crosses the join of a cylinder that's too wide to keep a row
   route = List.filled_by(4, y => Square { x: y * x.floor_mod(width) % width, y })
   expect shortest(jumps, board, route[0], route[3]) == route
   expect shortest(jumps, board, route[3], route[0]) == route.reversed()
+}
+
+// Long jumps that are drawn at random seldom land on the same square. In each case, millions of
+// squares are as near to one end as the other is, but only thousands are half as far.
+test "a short route is found though the piece has many ways to go" (seed: u32, wraps: Bool) {
+  (jump_count, length) = each((10_000, 2), (200, 3), (80, 4), (8, 10))
+  var rng = random.new(seed), walk: List<Square> = [Square { x: 1 << 23, y: 1 << 23 }]
+  jumps = List.filled_by(jump_count, _ => Vector { x: rng.below(99_999), y: rng.below(99_999) })
+  for at in 0..length {
+    jump = jumps[rng.below(jump_count)]
+    walk.push(Square { x: walk[at].x + jump.x, y: walk[at].y + jump.y })
+  }
+
+  flat = Board.rectangle(Dimensions { width: 1 << 24, height: 1 << 24 })
+  board = if wraps { cylinder(flat) } else { flat }
+  route = shortest(jumps, board, walk[0], walk[length]) else panic("the walk is a route")
+  expect route.first() == walk.first() and route.last() == walk.last() and route.size <= walk.size
+  for at in 1..route.size { expect is_one_jump(jumps, route[at - 1], route[at]) }
+  expect shortest(jumps, board, walk[length], walk[0])?.size == route.size
 }
