@@ -32,3 +32,7 @@ spread='knight 10:21 100:201 1000:2001 --size 100000x100000'
 both_ways 0 '10 jumps: ' eccn50000 efjz54448 $spread
 both_ways 0 '10 jumps: ' eccn50000 efjz54448 $spread --wrap
 both_ways 0 '10 jumps: ' ejmv40000 gjh60010 $spread --wrap
+
+# No jump leaves a1, and the second piece can only go between b1 and a2.
+both_ways 1 ' is cut off from ' a1 b2 1,-1 1,-2 --size 100000x100000
+both_ways 1 ' is cut off from ' b1 eccn50000 1,-1 2,-3 --size 100000x100000
