@@ -144,3 +144,37 @@ test "a short route is found though the piece has many ways to go" (seed: u32, w
   for at in 1..route.size { expect is_one_jump(jumps, route[at - 1], route[at]) }
   expect shortest(jumps, board, walk[length], walk[0])?.size == route.size
 }
+
+// Tries each square in a corner that's shut in, against each that isn't. A small jump goes at most
+// 4, so a region that keeps that far from where the small board stops is whole on the large one.
+fn expect_shut_in_ends(jumps: [Vector], size: Dimensions) {
+  small = Board.rectangle(Dimensions { width: min(size.width, 12), height: min(size.height, 12) })
+  regions = model.slow_regions(jumps, small.squares())
+  far_corner = Square { x: size.width - 1, y: size.height - 1 }
+  others = regions.map(region => region[0]) + [far_corner]
+  large = Board.rectangle(size)
+  for region in regions.filter(region => region.all(square => max(square.x, square.y) < 8)) {
+    for start in region {
+      for end in others.filter(square => not region.has(square)) {
+        expect shortest(jumps, large, start, end) is none
+        expect shortest(jumps, large, end, start) is none
+      }
+    }
+  }
+}
+
+test "an end that's shut in is cut off, however far the other could go" (
+  pairs: SmallPiece,
+  side: Short,
+) {
+  (width, height) = each((1 << 43, Int(side)), (Int(side), 1 << 43), (1 << 24, 1 << 24))
+  expect_shut_in_ends(model.vectors(pairs), Dimensions { width, height })
+}
+
+// From b3 the piece has two ways to go, and both soon stop. From d4 it has one at a time, for ever.
+test "an end that's shut in is cut off, even if the other's way is narrower" {
+  jumps = [Vector { x: 1, y: 1 }, Vector { x: 4, y: 3 }]
+  board = Board.rectangle(Dimensions { width: 1 << 43, height: 4 })
+  (b3, d4) = (Square { x: 1, y: 2 }, Square { x: 3, y: 3 })
+  expect shortest(jumps, board, b3, d4) is none and shortest(jumps, board, d4, b3) is none
+}
