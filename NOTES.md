@@ -26,6 +26,7 @@ None.
     lands on a square of my board. Without it, no jump crosses an edge.
 15. If `route` says "on any board" or "The endless board", then `reach` agrees about that offset. If
     it names a cylinder, what it says is true at that width.
+16. Swapping the start and the end never changes the number of jumps, or whether there's a route.
 
 ## Other rules
 - `1,2` is one vector and its reverse, with no mirror images. `1:2` is all eight directions.
@@ -56,7 +57,7 @@ None.
   edges.
 - With `--wrap`, a divisibility reason is also true of a whole lap of the board, so it holds for a
   jump that crosses the join. Its offset is counted on the flat map, and not round the join.
-- Where routes tie, the one that's printed depends on the order of the jumps.
+- Where routes tie, any one of them may be printed. Swapping the ends needn't give its reverse.
 - `colors` letters the classes in the order that they appear, by rows from 0,0. Its paints repeat
   after twelve classes, but its letters never do.
 - `regions` orders squares by rows from the bottom, left to right, and letters the regions in the

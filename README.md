@@ -62,7 +62,7 @@ line, are ignored.
 `route` finds a shortest route.
 
     $ leaper route knight --from a1 --to b2
-    4 jumps: a1 b3 c5 d3 b2
+    4 jumps: a1 b3 d2 c4 b2
 
     $ printf '...\n##.\n...\n' | leaper route wazir --board - --from a1 --to a3
     6 jumps: a1 b1 c1 c2 c3 b3 a3

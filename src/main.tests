@@ -182,7 +182,7 @@ test "colors paints a terminal only if it can show colors" with scenarios {
 
 test "route prints a shortest route" with scenarios {
   with_tool(() => {
-    expect_answer("route knight --from a1 --to b2", "4 jumps: a1 b3 c5 d3 b2")
+    expect_answer("route knight --from a1 --to b2", "4 jumps: a1 b3 d2 c4 b2")
     expect_answer("route 26,0 --size 27x1 --from aa1 --to a1", "1 jump: aa1 a1")
     expect_answer("route knight --from c3 --to c3", "0 jumps: c3")
   })
@@ -204,6 +204,33 @@ test "route tells the edges from a divisibility reason" with scenarios {
       exit_code: 1,
     )
   })
+}
+
+test "a short route is found far from a1, and across the join" with scenarios {
+  with_tool(() => {
+    expect_answer(
+      "route wazir 0:10 0:100 0:1000 0:10000 --size 100000x100000 --from eccn5000 --to eccn95000",
+      "9 jumps: eccn5000 eccn15000 eccn25000 eccn35000 eccn45000 eccn55000 eccn65000 eccn75000 "
+        + "eccn85000 eccn95000",
+    )
+    expect_answer(
+      "route knight 10:21 100:201 1000:2001 --wrap --size 100000x100000 "
+        + "--from ejmv40000 --to gjh60010",
+      "10 jumps: ejmv40000 ekzh42001 emlt44002 enyf46003 epkr48004 eqxd50005 all52006 bxx54007 "
+        + "dkj56008 ewv58009 gjh60010",
+    )
+  })
+}
+
+test "a piece that's shut in at its start is cut off, on a large board" with scenarios {
+  (piece, from, to) = each(("1,-1 1,-2", "a1", "b2"), ("1,-1 2,-3", "b1", "eccn50000"))
+  with_tool(
+    () => expect_answer(
+      "route {piece} --size 100000x100000 --from {from} --to {to}",
+      "{to} is cut off from {from} by the edges. The endless board has a route.",
+      exit_code: 1,
+    )
+  )
 }
 
 test "route refuses a square that isn't on the board" with scenarios {

@@ -167,14 +167,29 @@ pub fn shortest(jumps: [Vector], board: Board, start: Square, end: Square) -> Li
     }
   }
 
-  // Jumps are reversible, so a search from the end says which way is downhill from the start.
-  var search = Search.from(end)
-  while search.marks.get(start) is none {
-    if search.frontier.is_empty() { return none }
-    search.widen(jumps, board)
+  if start == end { return [start] }
+
+  // Jumps are reversible, so there's a search from each end, and each goes about half of the way.
+  // The one that has found fewer squares goes next, so an end that's shut in is soon found out.
+  // `lead` is how many more the outward one has found.
+  var outward = Search.from(start), inward = Search.from(end), lead = 0
+  while not outward.frontier.is_empty() and not inward.frontier.is_empty() {
+    meeting = if lead <= 0 {
+      outward.widen(jumps, board, inward.marks)
+    } else {
+      inward.widen(jumps, board, outward.marks)
+    }
+
+    if meeting is some(square) {
+      (first, second) =
+        (outward.way_back(jumps, board, square), inward.way_back(jumps, board, square))
+      return first.reversed() + second[1..]
+    }
+
+    lead += if lead <= 0 { outward.frontier.size } else { -inward.frontier.size }
   }
 
-  search.way_back(jumps, board, start)
+  none
 }
 
 // A breadth-first search of a board that may be far larger than memory. The frontier's squares are
@@ -188,8 +203,8 @@ fn Search.from(origin: Square) -> Search {
   Search { marks, frontier: [origin], depth: 0 }
 }
 
-// Moves the frontier one jump farther.
-fn Search.widen(edit self, jumps: [Vector], board: Board) {
+// Moves the frontier one jump farther. If it meets a goal, it stops there and returns that square.
+fn Search.widen(edit self, jumps: [Vector], board: Board, goals: Marks) -> Square? {
   passed = replace(edit @frontier, [])
   @depth += 1
   mark = @depth % 3
@@ -201,9 +216,12 @@ fn Search.widen(edit self, jumps: [Vector], board: Board) {
         if @marks.get(next) is not none { continue }
         @marks.set(next, mark)
         @frontier.push(next)
+        if goals.get(next) is not none { return next }
       }
     }
   }
+
+  none
 }
 
 // Returns a shortest route to the origin, from a square of the frontier.

@@ -75,43 +75,43 @@ test "a jump of any length goes round a cylinder, both ways" {
   }
 }
 
-// Three small jumps from near a1 stay inside 20x20, so no more of a board matters. These boards are
-// too large to search, or to keep anything for each of their rows or columns.
+// Three small jumps from either end stay inside 32x32, so no more of a board matters. These boards
+// are too large to search, or to keep anything for each of their rows or columns.
 test "a short route is the same however far the board goes on" (
   pairs: SmallPiece,
   x: Short,
   y: Short,
   pick: u8,
 ) {
-  (width, height) = each((1 << 43, 20), (20, 1 << 43))
+  (width, height) = each((1 << 43, 32), (32, 1 << 43))
   (jumps, start) = (model.vectors(pairs), Square { x, y })
-  small = Board.rectangle(Dimensions { width: 20, height: 20 })
+  small = Board.rectangle(Dimensions { width: 32, height: 32 })
   distances = distances_from(jumps, small, start)
   ends = List
-    .filled_by(400, at => Square { x: at % 20, y: at / 20 })
+    .filled_by(32 * 32, at => Square { x: at % 32, y: at / 32 })
     .filter(square => distances.to(square) is some(distance) and distance <= 3)
   end = ends[Int(pick) % ends.size]
   expect shortest(jumps, Board.rectangle(Dimensions { width, height }), start, end)
     == shortest(jumps, small, start, end)
 }
 
-// Three small jumps go no more than 12 squares, so from 12,12 they stay inside 25x25. The route is
-// moved to a drawn place on boards where nothing can be kept for each row or column before it.
+// Three small jumps go no more than 12 squares, so from either end they stay inside 49x49. The
+// route is moved to a drawn place, on boards too large to keep anything for each row or column.
 test "a short route is the same wherever it lies" (
   pairs: SmallPiece,
   right: Size,
   up: Size,
   pick: u8,
 ) {
-  (width, height) = each((1 << 43, 25), (25, 1 << 43), (1 << 24, 1 << 24))
-  (jumps, start) = (model.vectors(pairs), Square { x: 12, y: 12 })
-  small = Board.rectangle(Dimensions { width: 25, height: 25 })
+  (width, height) = each((1 << 42, 49), (49, 1 << 42), (1 << 24, 1 << 24))
+  (jumps, start) = (model.vectors(pairs), Square { x: 24, y: 24 })
+  small = Board.rectangle(Dimensions { width: 49, height: 49 })
   distances = distances_from(jumps, small, start)
   ends = small.squares().filter(square => distances.to(square) is some(distance) and distance <= 3)
   route = shortest(jumps, small, start, ends[Int(pick) % ends.size]) else panic("it was reached")
 
   // Drawn numbers tend to be small, so these count back from the far corner.
-  (x, y) = (width - 25 - right % (width - 24), height - 25 - up % (height - 24))
+  (x, y) = (width - 49 - right % (width - 48), height - 49 - up % (height - 48))
   moved = route.map(square => Square { x: square.x + x, y: square.y + y })
   large = Board.rectangle(Dimensions { width, height })
   expect shortest(jumps, large, moved[0], moved[moved.size - 1]) == moved

@@ -77,7 +77,7 @@ printed 'a2 can never be reached from a1, on any board'
 
 # Nor does a short route.
 leaper 0 route knight --size $vast --from a1 --to b2
-printed '4 jumps: a1 b3 c5 d3 b2'
+printed '4 jumps: a1 b3 d2 c4 b2'
 
 # It can cross the join at any width.
 leaper 0 route wazir --wrap --size 281474976710656x1 --from b1 --to ayuvzowtnyn1
