@@ -121,9 +121,19 @@ proof fn search_goes_on(
   require before.is_traceable(jumps, board, start),
     before.is_searched_to(jumps, board, frontier, distance)
   require after.adds(before, found, distance + 1), are_past(jumps, board, frontier, found)
-  require every square in frontier { after.surrounds(jumps, board, square) }
   claim after.is_traceable(jumps, board, start)
-  claim after.is_searched_to(jumps, board, found, distance + 1)
+  claim if every square in frontier { after.surrounds(jumps, board, square) } {
+    after.is_searched_to(jumps, board, found, distance + 1)
+  }
+
+  prove every square in found { after.has_neighbor_at(jumps, board, square, distance) }
+  prove every square: Square {
+    if before.to(square) is some(d) and d > 0 { after.has_neighbor_at(jumps, board, square, d - 1) }
+  } by {
+    if before.to(square) is some(d) and d > 0 {
+      prove before.has_neighbor_at(jumps, board, square, d - 1)
+    }
+  }
 }
 
 // Along any route, from either end, the distance grows by at most 1 with each jump.
