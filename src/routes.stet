@@ -377,3 +377,17 @@ pub proof fn staying_is_fewest(jumps: [Vector], board: Board, start: Square) {
   spec stay = Walk { squares: [start] }
   prove is_route(jumps, board, start, start, stay.squares)
 }
+
+// Swapping the ends never changes the fewest jumps, or whether there's a route.
+pub proof fn ends_can_be_swapped(
+  jumps: [Vector],
+  board: Board,
+  start: Square,
+  end: Square,
+  count: Size?,
+) {
+  claim is_fewest(jumps, board, start, end, count) == is_fewest(jumps, board, end, start, count)
+
+  route_reverses(jumps, board, start, end)
+  route_reverses(jumps, board, end, start)
+}

@@ -9,6 +9,7 @@ fn expect_shortest_routes(jumps: [Vector], board: Board, squares: [Square], star
   for end in squares {
     found = shortest(jumps, board, start, end)
     expect found.map(route => route.size - 1) == expected.get(end)
+    expect shortest(jumps, board, end, start)?.size == found?.size
     route = found else continue
     expect route.first() == start and route.last() == end
     expect route.all(square => squares.has(square))

@@ -241,9 +241,16 @@ proof fn jump_reverses(jumps: [Vector], board: Board, from: Square, to: Square) 
 
 proof fn route_reverses(jumps: [Vector], board: Board, start: Square, end: Square) {
   claim if are_connected(jumps, board, start, end) { are_connected(jumps, board, end, start) }
+  claim every walk: Walk {
+    if is_route(jumps, board, start, end, walk.squares) {
+      has_route(jumps, board, end, start, walk.squares.size - 1)
+    }
+  }
 
   prove every walk: Walk {
-    if is_route(jumps, board, start, end, walk.squares) { are_connected(jumps, board, end, start) }
+    if is_route(jumps, board, start, end, walk.squares) {
+      has_route(jumps, board, end, start, walk.squares.size - 1)
+    }
   } by {
     spec back = Walk { squares: walk.squares.reversed() }
     prove is_route(jumps, board, end, start, back.squares)
