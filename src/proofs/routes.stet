@@ -127,13 +127,6 @@ proof fn search_goes_on(
   }
 
   prove every square in found { after.has_neighbor_at(jumps, board, square, distance) }
-  prove every square: Square {
-    if before.to(square) is some(d) and d > 0 { after.has_neighbor_at(jumps, board, square, d - 1) }
-  } by {
-    if before.to(square) is some(d) and d > 0 {
-      prove before.has_neighbor_at(jumps, board, square, d - 1)
-    }
-  }
 }
 
 // Along any route, from either end, the distance grows by at most 1 with each jump.

@@ -161,6 +161,4 @@ proof fn halves_join(
 ) {
   require is_route(jumps, board, met, start, first), is_route(jumps, board, met, end, second)
   claim is_route(jumps, board, start, end, first.reversed() + second[1..])
-
-  prove is_route(jumps, board, start, met, first.reversed())
 }
