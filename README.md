@@ -123,11 +123,25 @@ The exit code is 1 if `reach` or `route` finds no way, 2 for bad input, and 3 if
 
 `map` and `colors` refuse a picture of more than 25,000,000 squares, holes included. They keep it
 all in memory: a knight's map of 5000x5000 takes about 500 MB and 4 seconds, and a very thin
-picture, or one with millions of classes, can take 4 GB. `route` stops searching when it arrives, so
-a short route is quick even on 100,000 by 100,000. It keeps each row that it visits from column a
-onward, so a long search, or squares that are millions from a1, can still take gigabytes. With
-`--wrap` it keeps only the squares that it visits, so a short route is quick at any width, but a
-long search costs more: a knight's across 5000x5000 takes about 1 GB and 4 seconds.
+picture, or one with millions of classes, can take 4 GB.
+
+`route` searches from both ends until they meet, and keeps only the parts of the board that it lands
+on. So a route costs no more for lying far from a1, and the answer comes quickly if either end is
+shut in with a few squares. A knight's route across 5000x5000 takes 1 to 2 seconds and about 20 MB,
+with or without `--wrap`.
+
+A short route can still be costly. The search tries every jump from each square that's up to about
+halfway from either end, and a piece with many leaps, or leaps of very different lengths, soon has
+millions of those. The first of these routes has 10 jumps, and takes under 0.1 seconds and 15 MB.
+The second has 16, and takes about 10 seconds and 560 MB. The third has only 3, but its piece has
+10,000 leaps, and it takes about 10 seconds and 1.8 GB.
+
+    leaper route knight 10:21 100:201 1000:2001 --size 100000x100000 --from eccn50000 --to efjz54448
+    leaper route knight 10:21 100:201 1000:2001 --size 100000x100000 --from eccn50000 --to eccn70000
+    leaper route $(seq -f 0:%g 2 2 19998) ferz --size 20000x20000 --from a1 --to acof20000
+
+It's also costly to learn that there's no route, if the edges or holes part two large regions. All
+of the smaller one has to be searched, and about as much of the other.
 
 `regions` refuses a board of more than 10,000 squares, holes included, since it searches from every
 square. A knight takes about 0.1 seconds on 36x36, and about 5 seconds on 100x100. The time grows
@@ -166,6 +180,7 @@ These are proved, for any piece and board.
 **A finite board**
 - A route uses only the piece's jumps, lands only on the board, and is as short as any other. None
   is given only if there's none, and the edges are blamed only if the endless board has one.
+  Swapping the start and the end never changes the number of jumps, or whether there's a route.
 - Each distance on a map is the fewest jumps, and a square counts as cut off exactly when the
   endless board has a route to it and this board doesn't. The totals, and the list of squares that
   are cut off, agree with those.
@@ -207,10 +222,10 @@ The proofs stop at the values that are put into words and pictures. These are on
 - That each command is handed what you gave it, such as the drawing's file, the start and the end,
   and whether to join the edges. Its exit code and error messages are only tested too.
 - The order of the jumps, of the letters and of the squares that are cut off, and the paints.
-- That a short route doesn't search the rest of the board, even across the widest cylinder's join,
-  and that one along an impossibly long flat row exits with 102.
+- That a short route doesn't search the rest of the board, wherever it lies, even for a piece with
+  many leaps or across the widest cylinder's join. Nor does a route with an end that's shut in.
 - That a picture of just 25,000,000 squares is drawn, and that no size hides a mistyped jump or
   square.
 - That `regions` finishes on 100x100 and 10000x1, and takes under a second for a knight on 36x36.
 
-Filling the machine's memory has only been tried by hand.
+The figures for memory, and running out of it, have only been tried by hand.
