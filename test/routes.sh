@@ -2,8 +2,8 @@
 # Runs `route` in the built program, $PROGRAM, on boards that are far too large to search.
 set -eu
 
-# Takes the exit code, some words of the answer, the two ends, and then the piece and the board. Each
-# way has 10 seconds of the processor's time, so that a busy machine doesn't fail this.
+# Takes the exit code, some words of the answer, the two ends, and then the piece and the board.
+# Each way has 10 seconds of the processor's time, so that a busy machine doesn't fail this.
 both_ways() {
   wanted=$1 words=$2 from=$3 to=$4
   shift 4
