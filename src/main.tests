@@ -92,6 +92,22 @@ test "describe suggests a leap where no one vector is enough" with scenarios {
   )
 }
 
+test "describe is exact beyond 64 bits" with scenarios {
+  (longest, area) = ("9223372036854775807", "85070591730234615847396907784232501250")
+  with_tool(
+    () => expect_answer(
+      "describe {longest},1 -1,{longest} 1,-{longest}",
+      """
+        Jumps:      {longest},1 -1,{longest} (and in reverse)
+        Basis:      {area},0 {longest},1
+        Reaches:    the squares where x - {longest}y is a multiple of {area}
+        Classes:    {area}
+        Extra jump: 1,0 would join all the classes
+        """,
+    )
+  )
+}
+
 test "describe suggests no jump where none is needed" with scenarios {
   with_tool(() => {
     expect run_command("describe knight").stdout.ends_with("Extra jump: none is needed\n")
@@ -134,8 +150,41 @@ test "reach says yes, or gives the reason and exits with 1" with scenarios {
         """,
       exit_code: 1,
     )
+    expect_answer(
+      "reach 2,1 -1,2 --to 1,0",
+      lines: """
+        1,0 can never be reached.
+        For every jump, x - 2y is a multiple of 5, but for the offset 1,0 it is 1.
+        """,
+      exit_code: 1,
+    )
     expect_refusal("reach knight --to a1", "\"a1\" isn't an offset")
   })
+}
+
+test "an offset may have a plus sign and leading zeros" with scenarios {
+  with_tool(
+    () => expect_answer(
+      "reach camel --to +03,-001",
+      "3,-1 can be reached. The piece reaches the squares where x - y is a multiple of 2.",
+    )
+  )
+}
+
+test "if an option is given twice, the last one counts" with scenarios {
+  with_tool(
+    () => expect_answer(
+      "colors 2,1 -1,2 --size 9x9 --size 4x2",
+      """
+        1  D E A B
+        0  A B C D
+           0 1 2 3
+
+        The piece can travel between squares that have the same letter, and no others.
+        Classes: 5 (5 shown)
+        """,
+    )
+  )
 }
 
 test "colors gives each class a letter" with scenarios {
@@ -318,7 +367,19 @@ test "map tells holes, other classes and cut-off squares apart" with scenarios {
         Cut off by the edges (x): 0 squares
         """,
     )
-    expect run_command("map ferz --board wall --from a1").stdout.ends_with("3 squares: c1 a3 c3\n")
+    expect_answer(
+      "map ferz --board wall --from a1",
+      """
+        3  x . x
+        2  # # .
+        1  0 . x
+           a b c
+
+        Reached from a1: 1 square, in at most 0 jumps
+        In other classes (.): 3 squares
+        Cut off by the edges (x): 3 squares: c1 a3 c3
+        """,
+    )
     expect_refusal("map ferz --board wall --from b2", "b2 isn't on the board")
   })
 }
@@ -336,6 +397,24 @@ test "a picture of more than 25,000,000 squares is refused" with scenarios {
     expect_refusal("map knight --size 100000x100000 --from a1", "25,000,000")
     expect_refusal("colors camel --size 25000001x1", "25,000,000")
     expect_refusal("colors camel --size 99999999999999999999x1", "25,000,000")
+  })
+}
+
+test "a square that's off the board is reported before a picture that's too large" with scenarios {
+  with_tool(() => {
+    expect_refusal("map knight --wrap --size 6000x6000 --from a6001", "a6001 isn't on the board")
+  })
+}
+
+test "a refused size is told the limit of its own command" with scenarios {
+  with_tool(() => {
+    expect_refusal("regions knight --size 10001x1", "too large to split: the most is 10,000 ")
+    expect_refusal("colors knight --size 5001x5000", "too large to draw: the most is 25,000,000 ")
+    expect_refusal("map knight --size 5001x5000 --from a1", "to draw: the most is 25,000,000 ")
+    expect_refusal("regions knight --size 0x3", "with 1 to 10,000 squares")
+    expect_refusal("colors knight --size 0x3", "with 1 to 25,000,000 squares")
+    expect_refusal("map knight --size 0x3 --from a1", "with 1 to 25,000,000 squares")
+    expect_refusal("route knight --size 0x3 --from a1 --to a1", "with 1 to 2^48 squares")
   })
 }
 
