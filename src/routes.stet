@@ -79,7 +79,7 @@ fn Distances.set(edit self, square: Square, distance: Size) {
   }
 
   claim every size: Dimensions { @fits(size) == (old self).fits(size) }
-  claim if (old self).to(square) is none { @marked() == (old self).marked() + 1 }
+  claim if (old self).to(square) is none { @known_count() == (old self).known_count() + 1 }
 
   @rows[square.y][square.x] = distance
 }
@@ -92,7 +92,6 @@ pub fn distances_from(jumps: [Vector], board: Board, start: Square) -> Distances
     (result.to(end) is not none) == are_connected(jumps, board, start, end)
   }
 
-  claim result.is_finished(jumps, board, start)
   claim terminates
   claim never panics
 
@@ -108,21 +107,22 @@ pub fn distances_from(jumps: [Vector], board: Board, start: Square) -> Distances
 
     // Each distance takes a square of its own, so the search ends.
     invariant distances.fits(board.size)
-    invariant distance + min(frontier.size, 1) <= distances.marked()
+    invariant distance + min(frontier.size, 1) <= distances.known_count()
     decreases Size.max_items() - distance
 
-    proof marks_fit(distances.rows, board.size.width)
+    proof known_count_fits(distances, board.size)
     spec (before, passed) = (distances, frontier)
     frontier = advance(edit distances, jumps, board, frontier, distance)
-    proof search_goes_on(jumps, board, start, before, passed, distance, distances, frontier)
+    proof advancing_is_sound(jumps, board, start, before, passed, distance, distances, frontier)
     distance += 1
   }
 
-  proof finished_is_fewest(jumps, board, start, distances)
+  proof complete_is_fewest(jumps, board, start, distances)
   distances
 }
 
-// Marks and returns the new squares that are one jump past the frontier, which is `distance` away.
+// Sets the distance of each new square that's one jump past the frontier, and returns those
+// squares. The frontier is `distance` away.
 fn advance(
   edit distances: Distances,
   jumps: [Vector],
@@ -133,7 +133,7 @@ fn advance(
   proved require distances.fits(board.size), distance < Size.max_items()
   claim never panics
   claim distances.fits(board.size)
-  claim distances.marked() == (old distances).marked() + result.size
+  claim distances.known_count() == (old distances).known_count() + result.size
   claim distances.adds(old distances, result, distance + 1)
   claim are_past(jumps, board, frontier, result)
   claim every square in frontier { distances.surrounds(jumps, board, square) }
@@ -174,15 +174,15 @@ pub fn shortest(jumps: [Vector], board: Board, start: Square, end: Square) -> Li
   // `lead` is how many more the outward one has found.
   var outward = Search.from(board, start), inward = Search.from(board, end), lead = 0
   while not outward.frontier.is_empty() and not inward.frontier.is_empty() {
-    invariant outward.origin == start and outward.is_whole(jumps, board)
-    invariant inward.origin == end and inward.is_whole(jumps, board)
+    invariant outward.origin == start and outward.has_full_frontier(jumps, board)
+    invariant inward.origin == end and inward.has_full_frontier(jumps, board)
     invariant are_apart(outward.marks, inward.marks)
     invariant -Size.largest() <= lead <= Size.largest()
     decreases 2 * Size.max_items() - outward.depth - inward.depth
 
     proof {
-      marks_fit(outward.distances.rows, board.size.width)
-      marks_fit(inward.distances.rows, board.size.width)
+      known_count_fits(outward.distances, board.size)
+      known_count_fits(inward.distances, board.size)
       no_short_route(jumps, board, outward, inward)
     }
 
@@ -219,7 +219,8 @@ type Search {
 
 fn Search.from(board: Board, origin: Square) -> Search {
   proved require board.has(origin)
-  claim result.origin == origin and every jumps: List<Vector> { result.is_whole(jumps, board) }
+  claim result.origin == origin
+    and every jumps: List<Vector> { result.has_full_frontier(jumps, board) }
   claim every square: Square { (result.marks.get(square) is not none) == (square == origin) }
 
   var marks = Marks.new()
@@ -229,19 +230,19 @@ fn Search.from(board: Board, origin: Square) -> Search {
     frontier: [origin],
     depth: 0,
     origin: proof_only(origin),
-    distances: proof_only(Distances.unknown(board.size).marking(origin, 0)),
+    distances: proof_only(Distances.unknown(board.size).with_distance(origin, 0)),
   }
 }
 
 // Moves the frontier one jump farther. If it meets the other search, it stops there and returns
 // that square.
 fn Search.widen(edit self, jumps: [Vector], board: Board, other: Search) -> Square? {
-  proved require @is_whole(jumps, board), other.is_whole(jumps, board)
+  proved require @has_full_frontier(jumps, board), other.has_full_frontier(jumps, board)
   proved require are_apart(@marks, other.marks), not @frontier.is_empty(), @depth < Size.max_items()
   claim never panics
   claim @origin == old @origin and @depth == old @depth + 1
   claim match result {
-    none => @is_whole(jumps, board) and are_apart(@marks, other.marks)
+    none => @has_full_frontier(jumps, board) and are_apart(@marks, other.marks)
     some(met) => @is_sound(jumps, board) and @frontier.has(met) and other.frontier.has(met)
   }
 
@@ -274,7 +275,7 @@ fn Search.widen(edit self, jumps: [Vector], board: Board, other: Search) -> Squa
         next = landing(board, square, step) else continue
         if @marks.get(next) is not none { continue }
         @marks.set(next, mark)
-        @distances = proof_only(@distances.marking(next, @depth))
+        @distances = proof_only(@distances.with_distance(next, @depth))
         @frontier.push(next)
         if other.marks.get(next) is not none {
           proof widening_is_sound(jumps, board, before, self)

@@ -4,22 +4,32 @@ spec fn Distances.fits(self, size: Dimensions) -> Bool {
   @rows.size == size.height and every row in @rows { row.size == size.width }
 }
 
-spec fn Distances.marked(self) -> Int { marks_in(@rows) }
+// How many squares have a distance so far.
+spec fn Distances.known_count(self) -> Int { known_in(@rows) }
 
-spec fn marks_in(rows: [List<Size?>]) -> Int {
+spec fn known_in(rows: [List<Size?>]) -> Int {
   claim result >= 0
 
   rows.sum(row => row.count(distance => distance is not none))
 }
 
-proof fn marks_fit(rows: [List<Size?>], width: Int) {
-  require every row in rows { row.size <= width }
-  claim marks_in(rows) <= rows.size * width
+// Only so many squares can have a distance, which is why a search ends.
+proof fn known_count_fits(distances: Distances, size: Dimensions) {
+  require distances.fits(size)
+  claim distances.known_count() <= size.width * size.height
 
-  if rows.size > 0 { marks_fit(rows[..rows.size - 1], width) }
+  known_fit_rows(distances.rows, size.width)
 }
 
-// Each marked square is on the board, and is the start or is a jump past one that's closer by 1.
+proof fn known_fit_rows(rows: [List<Size?>], width: Int) {
+  require every row in rows { row.size <= width }
+  claim known_in(rows) <= rows.size * width
+
+  if rows.size > 0 { known_fit_rows(rows[..rows.size - 1], width) }
+}
+
+// Each square with a distance is on the board, and is the start or is a jump past one that's closer
+// by 1.
 spec fn Distances.is_traceable(self, jumps: [Vector], board: Board, start: Square) -> Bool {
   @to(start) == 0 and every square: Square {
     if @to(square) is some(distance) {
@@ -44,7 +54,7 @@ spec fn Distances.has_neighbor_at(
   }
 }
 
-// No jump from this square leads to one that's unmarked.
+// No jump from this square leads to one whose distance is unknown.
 spec fn Distances.surrounds(self, jumps: [Vector], board: Board, square: Square) -> Bool {
   every next: Square {
     if board.has(next) and is_jump(jumps, board, square, next) { @to(next) is not none }
@@ -80,7 +90,8 @@ spec fn Distances.is_searched_to(
     }
 }
 
-spec fn Distances.is_finished(self, jumps: [Vector], board: Board, start: Square) -> Bool {
+// No jump remains to be tried.
+spec fn Distances.is_complete(self, jumps: [Vector], board: Board, start: Square) -> Bool {
   @is_traceable(jumps, board, start) and every square: Square {
     every next: Square {
       if @to(square) is some(near) and board.has(next) and is_jump(jumps, board, square, next) {
@@ -90,11 +101,11 @@ spec fn Distances.is_finished(self, jumps: [Vector], board: Board, start: Square
   }
 }
 
-// The found squares were unmarked and are now at this distance, and no others have changed.
+// The found squares had no distance and now have this one, and no others have changed.
 spec fn Distances.adds(self, before: Distances, found: [Square], distance: Int) -> Bool {
   every square: Square {
     if found.has(square) {
-      before.to(square) is none and @to(square) is some(marked) and marked == distance
+      before.to(square) is none and @to(square) is some(d) and d == distance
     } else {
       @to(square) == before.to(square)
     }
@@ -107,7 +118,9 @@ spec fn are_past(jumps: [Vector], board: Board, frontier: [Square], found: [Squa
   }
 }
 
-proof fn search_goes_on(
+// Giving the next distance to squares that are a jump past the frontier keeps the distances true.
+// Once all such squares have been found, they're the next frontier.
+proof fn advancing_is_sound(
   jumps: [Vector],
   board: Board,
   start: Square,
@@ -211,8 +224,8 @@ proof fn route_extends(
   }
 }
 
-proof fn finished_is_fewest(jumps: [Vector], board: Board, start: Square, distances: Distances) {
-  require distances.is_finished(jumps, board, start)
+proof fn complete_is_fewest(jumps: [Vector], board: Board, start: Square, distances: Distances) {
+  require distances.is_complete(jumps, board, start)
   claim every end: Square { is_fewest(jumps, board, start, end, distances.to(end)) } by {
     if distances.to(end) is some(length) {
       traces_back(jumps, board, start, distances, end, length)

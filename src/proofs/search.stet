@@ -1,7 +1,7 @@
 part of routes
 
 // Proofs can't edit a value, so they call this in place of `set`.
-fn Distances.marking(take self, square: Square, distance: Size) -> Distances {
+fn Distances.with_distance(take self, square: Square, distance: Size) -> Distances {
   proved require square.y < @rows.size, square.x < @rows[square.y].size
 
   @set(square, distance)
@@ -28,12 +28,13 @@ spec fn Search.is_sound(self, jumps: [Vector], board: Board) -> Bool {
     }
 }
 
-// The last step was finished. Each has taken a square of its own, so the search ends.
-spec fn Search.is_whole(self, jumps: [Vector], board: Board) -> Bool {
+// The last step was finished, so the frontier has every square that's `depth` jumps away. Each step
+// has taken a square of its own, so the search ends.
+spec fn Search.has_full_frontier(self, jumps: [Vector], board: Board) -> Bool {
   @is_sound(jumps, board)
     and @distances.is_searched_to(jumps, board, @frontier, @depth)
     and @distances.fits(board.size)
-    and @depth + min(@frontier.size, 1) <= @distances.marked()
+    and @depth + min(@frontier.size, 1) <= @distances.known_count()
 }
 
 spec fn are_apart(one: Marks, other: Marks) -> Bool {
@@ -47,20 +48,20 @@ spec fn Search.is_after(self, jumps: [Vector], board: Board, before: Search) -> 
     and @depth == before.depth + 1
     and @has_true_marks()
     and @distances.fits(board.size)
-    and @distances.marked() == before.distances.marked() + @frontier.size
+    and @distances.known_count() == before.distances.known_count() + @frontier.size
     and @distances.adds(before.distances, @frontier, @depth)
     and are_past(jumps, board, before.frontier, @frontier)
 }
 
 proof fn widening_is_sound(jumps: [Vector], board: Board, before: Search, after: Search) {
-  require before.is_whole(jumps, board), before.frontier.size > 0
+  require before.has_full_frontier(jumps, board), before.frontier.size > 0
   require after.is_after(jumps, board, before)
   claim after.is_sound(jumps, board)
   claim if every square in before.frontier { after.distances.surrounds(jumps, board, square) } {
-    after.is_whole(jumps, board)
+    after.has_full_frontier(jumps, board)
   }
 
-  search_goes_on(
+  advancing_is_sound(
     jumps, board, before.origin, before.distances, before.frontier, before.depth, after.distances,
     after.frontier,
   )
@@ -75,7 +76,7 @@ proof fn meeting_is_on_frontier(
   square: Square,
   met: Square,
 ) {
-  require search.is_whole(jumps, board), other.is_whole(jumps, board)
+  require search.has_full_frontier(jumps, board), other.has_full_frontier(jumps, board)
   require are_apart(search.marks, other.marks), search.frontier.has(square)
   require is_jump(jumps, board, square, met), other.marks.get(met) is not none
   claim other.frontier.has(met)
@@ -115,7 +116,7 @@ proof fn mark_tells_way_back(
 
 // A route of no more jumps than both depths would have a square that both searches had marked.
 proof fn no_short_route(jumps: [Vector], board: Board, outward: Search, inward: Search) {
-  require outward.is_whole(jumps, board), inward.is_whole(jumps, board)
+  require outward.has_full_frontier(jumps, board), inward.has_full_frontier(jumps, board)
   require are_apart(outward.marks, inward.marks)
   claim every walk: Walk {
     if is_route(jumps, board, outward.origin, inward.origin, walk.squares) {
@@ -133,7 +134,7 @@ proof fn no_short_route(jumps: [Vector], board: Board, outward: Search, inward: 
 
 // A search whose frontier is empty has marked every square that its origin has a route to.
 proof fn no_route_if_spent(jumps: [Vector], board: Board, outward: Search, inward: Search) {
-  require outward.is_whole(jumps, board), inward.is_whole(jumps, board)
+  require outward.has_full_frontier(jumps, board), inward.has_full_frontier(jumps, board)
   require are_apart(outward.marks, inward.marks)
   require outward.frontier.size == 0 or inward.frontier.size == 0
   claim every walk: Walk {
