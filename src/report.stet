@@ -12,6 +12,7 @@ import ./reach { can_reach, point }
 import ./regions { Region, Trip }
 import ./routes { are_connected, is_fewest, is_route }
 import ./rules { Rule }
+import ./search
 import ./survey { Status, Totals, with_lap }
 
 // Pale backgrounds that black text shows on. They repeat, so only a class's letters identify it.
@@ -194,7 +195,7 @@ pub fn route(jumps: [Vector], board: Board, start: Square, end: Square) -> Answe
     return Answer { text: verdict + reason_text(rule, offset), is_negative: true }
   }
 
-  squares = routes.shortest(jumps, board, start, end)
+  squares = search.shortest_route(jumps, board, start, end)
     else return Answer { text: cut_off_text(board, start, end), is_negative: true }
   Answer { text: route_text(squares) }
 }

@@ -1,11 +1,19 @@
 part of routes
 
-spec fn Distances.fits(self, size: Dimensions) -> Bool {
+// Proofs can't edit a value, so they call this in place of `set`.
+pub fn Distances.with_distance(take self, square: Square, distance: Size) -> Distances {
+  proved require square.y < @rows.size, square.x < @rows[square.y].size
+
+  @set(square, distance)
+  self
+}
+
+pub spec fn Distances.fits(self, size: Dimensions) -> Bool {
   @rows.size == size.height and every row in @rows { row.size == size.width }
 }
 
 // How many squares have a distance so far.
-spec fn Distances.known_count(self) -> Int { known_in(@rows) }
+pub spec fn Distances.known_count(self) -> Int { known_in(@rows) }
 
 spec fn known_in(rows: [List<Size?>]) -> Int {
   claim result >= 0
@@ -14,7 +22,7 @@ spec fn known_in(rows: [List<Size?>]) -> Int {
 }
 
 // Only so many squares can have a distance, which is why a search ends.
-proof fn known_count_fits(distances: Distances, size: Dimensions) {
+pub proof fn known_count_fits(distances: Distances, size: Dimensions) {
   require distances.fits(size)
   claim distances.known_count() <= size.width * size.height
 
@@ -30,7 +38,7 @@ proof fn known_fit_rows(rows: [List<Size?>], width: Int) {
 
 // Each square with a distance is on the board, and is the start or is a jump past one that's closer
 // by 1.
-spec fn Distances.is_traceable(self, jumps: [Vector], board: Board, start: Square) -> Bool {
+pub spec fn Distances.is_traceable(self, jumps: [Vector], board: Board, start: Square) -> Bool {
   @to(start) == 0 and every square: Square {
     if @to(square) is some(distance) {
       board.has(square)
@@ -40,7 +48,7 @@ spec fn Distances.is_traceable(self, jumps: [Vector], board: Board, start: Squar
   }
 }
 
-spec fn Distances.has_neighbor_at(
+pub spec fn Distances.has_neighbor_at(
   self,
   jumps: [Vector],
   board: Board,
@@ -55,14 +63,14 @@ spec fn Distances.has_neighbor_at(
 }
 
 // No jump from this square leads to one whose distance is unknown.
-spec fn Distances.surrounds(self, jumps: [Vector], board: Board, square: Square) -> Bool {
+pub spec fn Distances.surrounds(self, jumps: [Vector], board: Board, square: Square) -> Bool {
   every next: Square {
     if board.has(next) and is_jump(jumps, board, square, next) { @to(next) is not none }
   }
 }
 
 // Every jump from a square that's closer than the limit leads at most 1 farther.
-spec fn Distances.is_smooth_below(self, jumps: [Vector], board: Board, limit: Int) -> Bool {
+pub spec fn Distances.is_smooth_below(self, jumps: [Vector], board: Board, limit: Int) -> Bool {
   every square: Square {
     every next: Square {
       if @to(square) is some(near)
@@ -76,7 +84,7 @@ spec fn Distances.is_smooth_below(self, jumps: [Vector], board: Board, limit: In
 }
 
 // The frontier has the farthest squares so far, and only their jumps remain to be tried.
-spec fn Distances.is_searched_to(
+pub spec fn Distances.is_searched_to(
   self,
   jumps: [Vector],
   board: Board,
@@ -102,7 +110,7 @@ spec fn Distances.is_complete(self, jumps: [Vector], board: Board, start: Square
 }
 
 // The found squares had no distance and now have this one, and no others have changed.
-spec fn Distances.adds(self, before: Distances, found: [Square], distance: Int) -> Bool {
+pub spec fn Distances.adds(self, before: Distances, found: [Square], distance: Int) -> Bool {
   every square: Square {
     if found.has(square) {
       before.to(square) is none and @to(square) is some(d) and d == distance
@@ -112,7 +120,7 @@ spec fn Distances.adds(self, before: Distances, found: [Square], distance: Int) 
   }
 }
 
-spec fn are_past(jumps: [Vector], board: Board, frontier: [Square], found: [Square]) -> Bool {
+pub spec fn are_past(jumps: [Vector], board: Board, frontier: [Square], found: [Square]) -> Bool {
   every next in found {
     board.has(next) and any square in frontier { is_jump(jumps, board, square, next) }
   }
@@ -120,7 +128,7 @@ spec fn are_past(jumps: [Vector], board: Board, frontier: [Square], found: [Squa
 
 // Giving the next distance to squares that are a jump past the frontier keeps the distances true.
 // Once all such squares have been found, they're the next frontier.
-proof fn advancing_is_sound(
+pub proof fn advancing_is_sound(
   jumps: [Vector],
   board: Board,
   start: Square,
@@ -143,7 +151,7 @@ proof fn advancing_is_sound(
 }
 
 // Along any route, from either end, the distance grows by at most 1 with each jump.
-proof fn grows_slowly(
+pub proof fn grows_slowly(
   jumps: [Vector],
   board: Board,
   start: Square,
@@ -241,7 +249,7 @@ proof fn complete_is_fewest(jumps: [Vector], board: Board, start: Square, distan
   }
 }
 
-proof fn jump_reverses(jumps: [Vector], board: Board, from: Square, to: Square) {
+pub proof fn jump_reverses(jumps: [Vector], board: Board, from: Square, to: Square) {
   claim is_jump(jumps, board, from, to) == is_jump(jumps, board, to, from)
 }
 

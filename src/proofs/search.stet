@@ -1,12 +1,4 @@
-part of routes
-
-// Proofs can't edit a value, so they call this in place of `set`.
-fn Distances.with_distance(take self, square: Square, distance: Size) -> Distances {
-  proved require square.y < @rows.size, square.x < @rows[square.y].size
-
-  @set(square, distance)
-  self
-}
+part of search
 
 spec fn Search.has_true_marks(self) -> Bool {
   every square: Square {

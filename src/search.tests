@@ -1,15 +1,16 @@
 import random
-import ./board { parse_drawing }
+import ./board { Dimensions, parse_drawing }
 import ./model { Short, Sketch, SmallPiece, Words, is_one_jump, slow_distances }
 import ./piece
+import ./routes { distances_from }
 
 fn expect_shortest_routes(jumps: [Vector], board: Board, squares: [Square], start: Square) {
   steps = if board.is_cylinder { model.round_the_join(jumps, board.size.width) } else { jumps }
   expected = slow_distances(steps, squares, start)
   for end in squares {
-    found = shortest(jumps, board, start, end)
+    found = shortest_route(jumps, board, start, end)
     expect found.map(route => route.size - 1) == expected.get(end)
-    expect shortest(jumps, board, end, start)?.size == found?.size
+    expect shortest_route(jumps, board, end, start)?.size == found?.size
     route = found else continue
     expect route.first() == start and route.last() == end
     expect route.all(square => squares.has(square))
@@ -48,8 +49,8 @@ test "routes never land in a hole" (pairs: SmallPiece, holes: List<(Short, Short
 test "a jump that is far longer than the board is never made" {
   jumps = piece.parse_jumps(["9223372036854775807:1", "1,0"])
   board = Board.rectangle(Dimensions { width: 3, height: 3 })
-  expect shortest(jumps, board, Square { x: 1, y: 1 }, Square { x: 2, y: 1 })?.size == 2
-  expect shortest(jumps, board, Square { x: 1, y: 1 }, Square { x: 1, y: 2 }) is none
+  expect shortest_route(jumps, board, Square { x: 1, y: 1 }, Square { x: 2, y: 1 })?.size == 2
+  expect shortest_route(jumps, board, Square { x: 1, y: 1 }, Square { x: 1, y: 2 }) is none
 }
 
 fn cylinder(take board: Board) -> Board {
@@ -92,8 +93,8 @@ test "a short route is the same however far the board goes on" (
     .filled_by(32 * 32, at => Square { x: at % 32, y: at / 32 })
     .filter(square => distances.to(square) is some(distance) and distance <= 3)
   end = ends[Int(pick) % ends.size]
-  expect shortest(jumps, Board.rectangle(Dimensions { width, height }), start, end)
-    == shortest(jumps, small, start, end)
+  expect shortest_route(jumps, Board.rectangle(Dimensions { width, height }), start, end)
+    == shortest_route(jumps, small, start, end)
 }
 
 // Three small jumps go no more than 12 squares, so from either end they stay inside 49x49. The
@@ -109,13 +110,14 @@ test "a short route is the same wherever it lies" (
   small = Board.rectangle(Dimensions { width: 49, height: 49 })
   distances = distances_from(jumps, small, start)
   ends = small.squares().filter(square => distances.to(square) is some(distance) and distance <= 3)
-  route = shortest(jumps, small, start, ends[Int(pick) % ends.size]) else panic("it was reached")
+  route =
+    shortest_route(jumps, small, start, ends[Int(pick) % ends.size]) else panic("it was reached")
 
   // Drawn numbers tend to be small, so these count back from the far corner.
   (x, y) = (width - 49 - right % (width - 48), height - 49 - up % (height - 48))
   moved = route.map(square => Square { x: square.x + x, y: square.y + y })
   large = Board.rectangle(Dimensions { width, height })
-  expect shortest(jumps, large, moved[0], moved[moved.size - 1]) == moved
+  expect shortest_route(jumps, large, moved[0], moved[moved.size - 1]) == moved
 }
 
 test "a short route crosses the join of a cylinder that's too wide to keep a row of" {
@@ -123,8 +125,8 @@ test "a short route crosses the join of a cylinder that's too wide to keep a row
   board = cylinder(Board.rectangle(Dimensions { width, height: 4 }))
   jumps = [Vector { x, y: 1 }, Vector { x: 1, y: 0 }]
   route = List.filled_by(4, y => Square { x: y * x.floor_mod(width) % width, y })
-  expect shortest(jumps, board, route[0], route[3]) == route
-  expect shortest(jumps, board, route[3], route[0]) == route.reversed()
+  expect shortest_route(jumps, board, route[0], route[3]) == route
+  expect shortest_route(jumps, board, route[3], route[0]) == route.reversed()
 }
 
 // Long jumps that are drawn at random seldom land on the same square. In each case, millions of
@@ -140,10 +142,10 @@ test "a short route is found though the piece has many ways to go" (seed: u32, w
 
   flat = Board.rectangle(Dimensions { width: 1 << 24, height: 1 << 24 })
   board = if wraps { cylinder(flat) } else { flat }
-  route = shortest(jumps, board, walk[0], walk[length]) else panic("the walk is a route")
+  route = shortest_route(jumps, board, walk[0], walk[length]) else panic("the walk is a route")
   expect route.first() == walk.first() and route.last() == walk.last() and route.size <= walk.size
   for at in 1..route.size { expect is_one_jump(jumps, route[at - 1], route[at]) }
-  expect shortest(jumps, board, walk[length], walk[0])?.size == route.size
+  expect shortest_route(jumps, board, walk[length], walk[0])?.size == route.size
 }
 
 // Tries each square in a corner that's shut in, against each that isn't. A small jump goes at most
@@ -157,8 +159,8 @@ fn expect_shut_in_ends(jumps: [Vector], size: Dimensions) {
   for region in regions.filter(region => region.all(square => max(square.x, square.y) < 8)) {
     for start in region {
       for end in others.filter(square => not region.has(square)) {
-        expect shortest(jumps, large, start, end) is none
-        expect shortest(jumps, large, end, start) is none
+        expect shortest_route(jumps, large, start, end) is none
+        expect shortest_route(jumps, large, end, start) is none
       }
     }
   }
@@ -177,5 +179,6 @@ test "an end that's shut in is cut off, even if the other's way is narrower" {
   jumps = [Vector { x: 1, y: 1 }, Vector { x: 4, y: 3 }]
   board = Board.rectangle(Dimensions { width: 1 << 43, height: 4 })
   (b3, d4) = (Square { x: 1, y: 2 }, Square { x: 3, y: 3 })
-  expect shortest(jumps, board, b3, d4) is none and shortest(jumps, board, d4, b3) is none
+  expect shortest_route(jumps, board, b3, d4) is none
+    and shortest_route(jumps, board, d4, b3) is none
 }
