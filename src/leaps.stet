@@ -1,5 +1,6 @@
 // Finds the leaps that would each join all the regions of a finite board.
 import ./board { Board, Dimensions, Square }
+import ./distances { distances_from }
 import ./piece { Vector, mirror_images }
 import ./regions { is_one_region }
 import ./routes { is_jump }
@@ -70,7 +71,7 @@ fn reaches_every_square(jumps: [Vector], board: Board) -> Bool {
 
   squares = board.squares()
   start = squares.first() else return false
-  distances = routes.distances_from(jumps, board, start)
+  distances = distances_from(jumps, board, start)
   proof routes.connection_is_shared(jumps, board, start)
   squares.all(square => distances.to(square) is not none)
 }

@@ -2,6 +2,7 @@
 // between.
 import ./board { Board, Square, are_in_order }
 import ./classes
+import ./distances { distances_from }
 import ./lattice { Lattice, has_difference }
 import ./piece { Vector }
 import ./reach { Point, can_reach, point }
@@ -67,7 +68,7 @@ pub fn of(jumps: [Vector], board: Board) -> List<Region> {
 
     decreases left.size
 
-    distances = routes.distances_from(jumps, board, start)
+    distances = distances_from(jumps, board, start)
     proof routes.connection_is_shared(jumps, board, start)
     found.push(left.filter(square => distances.to(square) is not none))
     left.retain(square => distances.to(square) is none)
@@ -134,7 +135,7 @@ pub fn longest_trip(jumps: [Vector], board: Board, region: Region) -> Trip {
       every to in region { longest.beats(jumps, board, from, to) }
     }
 
-    distances = routes.distances_from(jumps, board, start)
+    distances = distances_from(jumps, board, start)
     for j, end in region {
       // The trip so far is a real one, and its ends have been passed, so it wins a tie.
       invariant is_fewest(jumps, board, longest.start, longest.end, longest.length)

@@ -1,12 +1,10 @@
 // Finds one shortest route, by searching from both of its ends until they meet. The board may be
 // far larger than memory, so only the proofs keep its `Distances`.
 import ./board { Board, Square }
+import ./distances { Distances, advancing_is_sound, are_past, grows_slowly, known_count_fits }
 import ./marks { Marks }
 import ./piece { Vector }
-import ./routes {
-  Distances, Walk, advancing_is_sound, are_past, grows_slowly, is_jump, is_route, jump_reverses,
-  known_count_fits, landing, neighbors,
-}
+import ./routes { Walk, is_jump, is_route, jump_reverses, landing, neighbors }
 
 part proofs/search
 

@@ -1,8 +1,8 @@
 import random
 import ./board { Dimensions, parse_drawing }
+import ./distances { distances_from }
 import ./model { Short, Sketch, SmallPiece, Words, is_one_jump, slow_distances }
 import ./piece
-import ./routes { distances_from }
 
 fn expect_shortest_routes(jumps: [Vector], board: Board, squares: [Square], start: Square) {
   steps = if board.is_cylinder { model.round_the_join(jumps, board.size.width) } else { jumps }

@@ -1,9 +1,10 @@
 // Says of each square of a finite board whether the piece gets there, and if not, what stops it.
 import ./board { Board, Square }
+import ./distances { Distances, distances_from }
 import ./lattice { Lattice, has_difference, has_mix }
 import ./piece { Vector }
 import ./reach { Point, can_reach, point }
-import ./routes { Distances, Walk, are_connected, is_fewest, is_jump, is_route }
+import ./routes { Walk, are_connected, is_fewest, is_jump, is_route }
 import ./rules
 
 pub type Status =
@@ -52,7 +53,7 @@ pub fn of(jumps: [Vector], board: Board, start: Square) -> List<List<Status>> {
   }
 
   lattice = lattice_on(jumps, board)
-  distances = routes.distances_from(jumps, board, start)
+  distances = distances_from(jumps, board, start)
   List.filled_by(board.size.height, y => List.filled_by(board.size.width, x => {
     status_of(Square { x, y }, board, start, lattice, distances)
   }))
