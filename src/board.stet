@@ -1,6 +1,7 @@
 // Finite boards, and their squares.
 import ./picture { is_letters, rank_of }
 import ./piece { Vector }
+import ./reach { Point, point }
 import ./spacing { Spacing, has_marks, is_row, is_spaced_like }
 
 part proofs/board
@@ -51,6 +52,11 @@ pub spec fn are_in_order(squares: [Square]) -> Bool {
   every j in 0..squares.size {
     every i in 0..j { squares[i].is_before(squares[j]) }
   }
+}
+
+// Claims use this, and not the code's `offset_to`, so that they check that too.
+pub spec fn offset_between(from: Square, to: Square) -> Point {
+  point(to.x - from.x, to.y - from.y)
 }
 
 pub fn Square.offset_to(self, end: Square) -> Vector { Vector { x: end.x - @x, y: end.y - @y } }

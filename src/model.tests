@@ -116,9 +116,12 @@ pub fn with_reverses(jumps: [Vector]) -> Set<Vector> {
   Set.of(jumps + jumps.map(jump => Vector { x: -jump.x, y: -jump.y }))
 }
 
+pub fn offset(start: Square, end: Square) -> Vector {
+  Vector { x: end.x - start.x, y: end.y - start.y }
+}
+
 pub fn is_one_jump(jumps: [Vector], a: Square, b: Square) -> Bool {
-  jumps.has(Vector { x: b.x - a.x, y: b.y - a.y })
-    or jumps.has(Vector { x: a.x - b.x, y: a.y - b.y })
+  jumps.has(offset(a, b)) or jumps.has(offset(b, a))
 }
 
 // Returns the flat jumps that a piece has in effect on a cylinder: each of its own, less any number

@@ -1,6 +1,6 @@
 // Splits a finite board into regions, each of which is all the squares that the piece can travel
 // between.
-import ./board { Board, Square, are_in_order }
+import ./board { Board, Square, are_in_order, offset_between }
 import ./classes
 import ./distances { distances_from }
 import ./lattice { Lattice, has_difference }
@@ -157,7 +157,7 @@ pub fn longest_trip(jumps: [Vector], board: Board, region: Region) -> Trip {
 }
 
 spec fn share_class(jumps: [Vector], one: Square, other: Square) -> Bool {
-  can_reach(jumps, point(other.x - one.x, other.y - one.y))
+  can_reach(jumps, offset_between(one, other))
 }
 
 // Two regions have the same number exactly when their squares are in the same class, and it's the

@@ -1,6 +1,6 @@
 // Words the answer to each command.
 import big { Integer }
-import ./board { Board, Dimensions, Square }
+import ./board { Board, Dimensions, Square, offset_between }
 import ./classes { Coloring }
 import ./exact { whole }
 import ./joining
@@ -175,14 +175,12 @@ pub fn route(jumps: [Vector], board: Board, start: Square, end: Square) -> Answe
     }
   }
 
+  spec gap = offset_between(start, end)
   claim if result.is_negative {
-    if can_reach(with_lap(jumps, board), point(end.x - start.x, end.y - start.y)) {
+    if can_reach(with_lap(jumps, board), gap) {
       result.text == cut_off_text(board, start, end)
     } else {
-      ends_with_reason(result.text, with_lap(jumps, board), Vector {
-        x: end.x - start.x,
-        y: end.y - start.y,
-      })
+      ends_with_reason(result.text, with_lap(jumps, board), Vector { x: gap.x, y: gap.y })
     }
   }
 
@@ -209,7 +207,7 @@ spec fn is_true_as_worded(
   start: Square,
   end: Square,
 ) -> Bool {
-  (offset, width) = (point(end.x - start.x, end.y - start.y), board.size.width)
+  (offset, width) = (offset_between(start, end), board.size.width)
   says(text, start, end, "board", can_reach(jumps, offset))
     or says(
       text,

@@ -188,10 +188,6 @@ test "paint changes no letter, and a class has one paint of twelve" (words: Word
   expect Set.of(paints.values()).size == min(paints.size, 12)
 }
 
-fn offset_between(start: Square, end: Square) -> Vector {
-  Vector { x: end.x - start.x, y: end.y - start.y }
-}
-
 fn board_of(sketch: Sketch, wraps: Bool) -> Board {
   var board = parse_drawing(sketch.drawing())
   if wraps { board.join_edges() }
@@ -209,7 +205,7 @@ fn jumps_on(words: Words, sketch: Sketch, wraps: Bool) -> List<Vector> {
 // Takes a refusal at its word: it has to be true of the place that it names, whatever was searched.
 // Returns that place.
 fn expect_true_refusal(text: Str, jumps: [Vector], start: Square, end: Square) -> Text {
-  (from, to, offset) = (square_name(start), square_name(end), offset_between(start, end))
+  (from, to, offset) = (square_name(start), square_name(end), model.offset(start, end))
   is_cut_off = text.contains(" is cut off ")
   said = if is_cut_off {
     blanks(text, "{to} is cut off from {from} by the edges. The endless _ has a route.\n")
@@ -269,7 +265,7 @@ test "every mark and total of a map is true" (words: Words, sketch: Sketch) {
   distances = model.slow_distances(jumps, squares, start)
   missed = squares.filter(square => not distances.has(square))
   cut_off = missed.filter(square => {
-    reaches(jumps.map(jump => far(jump)), far(offset_between(start, square)))
+    reaches(jumps.map(jump => far(jump)), far(model.offset(start, square)))
   })
 
   (width, height) = sketch.shape.sides()
@@ -378,7 +374,7 @@ test "a region is cut off from the earliest in its class, and the classes are co
   for number, region in expected {
     // The program goes by first squares, but any would do.
     earliest = expected[..number].find_where(other => {
-      reaches(piece, far(offset_between(other[other.size - 1], region[region.size / 2])))
+      reaches(piece, far(model.offset(other[other.size - 1], region[region.size / 2])))
     })
 
     blame = lines[number + 2].cut_text("; ").1

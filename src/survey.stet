@@ -1,5 +1,5 @@
 // Says of each square of a finite board whether the piece gets there, and if not, what stops it.
-import ./board { Board, Square }
+import ./board { Board, Square, offset_between }
 import ./distances { Distances, distances_from }
 import ./lattice { Lattice, has_difference, has_mix }
 import ./piece { Vector }
@@ -34,7 +34,7 @@ spec fn Status.is_true_of(
   start: Square,
   square: Square,
 ) -> Bool {
-  is_in_class = can_reach(with_lap(jumps, board), point(square.x - start.x, square.y - start.y))
+  is_in_class = can_reach(with_lap(jumps, board), offset_between(start, square))
   has_no_route = is_fewest(jumps, board, start, square, none)
   match self {
     :reached(distance) => is_fewest(jumps, board, start, square, distance)
@@ -138,7 +138,7 @@ pub proof fn obstacle_leaves_no_route(jumps: [Vector], board: Board, start: Squa
 
   prove every walk: Walk {
     if is_route(jumps, board, start, end, walk.squares) {
-      lattice_on(jumps, board).has(point(end.x - start.x, end.y - start.y))
+      lattice_on(jumps, board).has(offset_between(start, end))
     }
   } by {
     walk_stays_in_class(jumps, lattice_on(jumps, board), board, walk.squares, walk.squares.size - 1)
@@ -153,12 +153,10 @@ pub proof fn route_stays_in_class(
   end: Square,
 ) {
   require lattice.describes(with_lap(jumps, board)), are_connected(jumps, board, start, end)
-  claim lattice.has(point(end.x - start.x, end.y - start.y))
+  claim lattice.has(offset_between(start, end))
 
   prove every walk: Walk {
-    if is_route(jumps, board, start, end, walk.squares) {
-      lattice.has(point(end.x - start.x, end.y - start.y))
-    }
+    if is_route(jumps, board, start, end, walk.squares) { lattice.has(offset_between(start, end)) }
   } by {
     walk_stays_in_class(jumps, lattice, board, walk.squares, walk.squares.size - 1)
   }
@@ -173,17 +171,13 @@ proof fn walk_stays_in_class(
 ) {
   require lattice.describes(with_lap(jumps, board)), 0 <= at < squares.size
   require every i in 1..squares.size { is_jump(jumps, board, squares[i - 1], squares[i]) }
-  claim lattice.has(point(squares[at].x - squares[0].x, squares[at].y - squares[0].y))
+  claim lattice.has(offset_between(squares[0], squares[at]))
 
   if at > 0 {
     walk_stays_in_class(jumps, lattice, board, squares, at - 1)
     spec (first, from, to) = (squares[0], squares[at - 1], squares[at])
     jump_stays_in_class(jumps, lattice, board, to, from)
-    has_difference(
-      lattice,
-      point(from.x - first.x, from.y - first.y),
-      point(from.x - to.x, from.y - to.y),
-    )
+    has_difference(lattice, offset_between(first, from), offset_between(to, from))
   }
 }
 
@@ -196,7 +190,7 @@ proof fn jump_stays_in_class(
   to: Square,
 ) {
   require lattice.describes(with_lap(jumps, board)), is_jump(jumps, board, from, to)
-  claim lattice.has(point(to.x - from.x, to.y - from.y))
+  claim lattice.has(offset_between(from, to))
 
   prove every i in 0..jumps.size {
     lattice.has(point(jumps[i].x, jumps[i].y)) and lattice.has(point(-jumps[i].x, -jumps[i].y))
@@ -208,7 +202,7 @@ proof fn jump_stays_in_class(
   if board.is_cylinder {
     prove every jump in jumps {
       if (to.x - (from.x + jump.x)) % board.size.width == 0 and to.y == from.y + jump.y {
-        lattice.has(point(to.x - from.x, to.y - from.y))
+        lattice.has(offset_between(from, to))
       }
     } by {
       laps_stay_in_class(jumps, lattice, board, point(jump.x, jump.y), to.x - from.x)
@@ -216,7 +210,7 @@ proof fn jump_stays_in_class(
 
     prove every jump in jumps {
       if (to.x - (from.x - jump.x)) % board.size.width == 0 and to.y == from.y - jump.y {
-        lattice.has(point(to.x - from.x, to.y - from.y))
+        lattice.has(offset_between(from, to))
       }
     } by {
       laps_stay_in_class(jumps, lattice, board, point(-jump.x, -jump.y), to.x - from.x)

@@ -29,16 +29,18 @@ proof fn classes_go_by_firsts(jumps: [Vector], lattice: Lattice, board: Board, r
   }
 }
 
-spec fn offset(from: Square, to: Square) -> Point { point(to.x - from.x, to.y - from.y) }
-
 proof fn ends_can_move(lattice: Lattice, a: Square, one: Square, b: Square, other: Square) {
-  require lattice.has(offset(a, one)), lattice.has(offset(b, other))
-  claim lattice.has(offset(one, other)) == lattice.has(offset(a, b))
+  require lattice.has(offset_between(a, one)), lattice.has(offset_between(b, other))
+  claim lattice.has(offset_between(one, other)) == lattice.has(offset_between(a, b))
 
-  has_difference(lattice, offset(a, a), offset(b, other))
-  if lattice.has(offset(a, b)) { has_difference(lattice, offset(a, b), offset(a, one)) }
+  has_difference(lattice, offset_between(a, a), offset_between(b, other))
+  if lattice.has(offset_between(a, b)) {
+    has_difference(lattice, offset_between(a, b), offset_between(a, one))
+  }
 
-  if lattice.has(offset(one, other)) { has_difference(lattice, offset(one, other), offset(one, a)) }
+  if lattice.has(offset_between(one, other)) {
+    has_difference(lattice, offset_between(one, other), offset_between(one, a))
+  }
 }
 
 proof fn firsts_are_a_sample(
