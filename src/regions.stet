@@ -1,13 +1,13 @@
 // Splits a finite board into regions, each of which is all the squares that the piece can travel
 // between.
 import ./board { Board, Square, are_in_order, offset_between }
+import ./board_classes { route_stays_in_class }
 import ./classes
 import ./distances { distances_from }
 import ./lattice { Lattice, has_difference }
 import ./piece { Vector }
 import ./reach { Point, can_reach, point }
 import ./routes { are_connected, is_fewest }
-import ./survey
 
 part proofs/regions
 

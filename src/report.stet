@@ -1,6 +1,7 @@
 // Words the answer to each command.
 import big { Integer }
 import ./board { Board, Dimensions, Square, offset_between }
+import ./board_classes { lattice_on, with_lap }
 import ./classes { Coloring }
 import ./exact { whole }
 import ./joining
@@ -13,7 +14,7 @@ import ./regions { Region, Trip }
 import ./routes { are_connected, is_fewest, is_route }
 import ./rules { Rule }
 import ./search
-import ./survey { Status, Totals, with_lap }
+import ./survey { Status, Totals }
 
 // Pale backgrounds that black text shows on. They repeat, so only a class's letters identify it.
 const backgrounds: [u8] = [222, 117, 150, 217, 183, 253, 215, 123, 187, 147, 211, 115]
@@ -187,8 +188,8 @@ pub fn route(jumps: [Vector], board: Board, start: Square, end: Square) -> Answe
   claim if result.is_negative { is_true_as_worded(result.text, jumps, board, start, end) }
 
   offset = start.offset_to(end)
-  proof survey.obstacle_leaves_no_route(jumps, board, start, end)
-  if rules.obstacle(survey.lattice_on(jumps, board), offset) is some(rule) {
+  proof board_classes.obstacle_leaves_no_route(jumps, board, start, end)
+  if rules.obstacle(lattice_on(jumps, board), offset) is some(rule) {
     verdict = "{end} can never be reached from {start}, on any {kind_text(board)}.\n"
     return Answer { text: verdict + reason_text(rule, offset), is_negative: true }
   }

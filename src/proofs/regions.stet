@@ -23,8 +23,8 @@ proof fn classes_go_by_firsts(jumps: [Vector], lattice: Lattice, board: Board, r
       }
     }
   } by {
-    survey.route_stays_in_class(jumps, lattice, board, region[0], one)
-    survey.route_stays_in_class(jumps, lattice, board, other_region[0], other)
+    route_stays_in_class(jumps, lattice, board, region[0], one)
+    route_stays_in_class(jumps, lattice, board, other_region[0], other)
     ends_can_move(lattice, region[0], one, other_region[0], other)
   }
 }
