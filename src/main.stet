@@ -93,32 +93,31 @@ fn read_offset(text: Str) -> Vector {
     else fail BadInput { message: "\"{text}\" isn't an offset: write X,Y in 64-bit integers" }
 }
 
-// A command's limit is only for the message, which shouldn't offer a size that it would refuse.
-fn read_dimensions(text: Str, limit: Str) -> Dimensions {
-  board.parse_dimensions(text) else fail BadInput {
-    message: "\"{text}\" isn't a size: write WxH, such as 8x8, with 1 to {limit} squares in all",
+// The most squares that a command takes, holes included, and what it would have to do with them.
+table Limit | max_squares: Int    | verb: Str {
+  picture   | picture.max_squares | "draw"
+  regions   | regions.max_squares | "split"
+}
+
+fn Limit.text(self) -> Text { @max_squares.with_commas() }
+
+fn Limit.check(self, size: Dimensions) {
+  claim if self is :picture { succeeds == (size.width * size.height <= 25_000_000) }
+  claim if self is :regions { succeeds == (size.width * size.height <= 10_000) }
+
+  if size.width * size.height > @max_squares {
+    sides = "{size.width}x{size.height}"
+    fail BadInput { message: "{sides} is too large to {@verb}: the most is {@text()} squares" }
   }
 }
 
-const board_limit = "2^48"
-const picture_limit = picture.max_squares.with_commas()
-const regions_limit = regions.max_squares.with_commas()
-
-fn check_picture(size: Dimensions) {
-  claim succeeds == (size.width * size.height <= 25_000_000)
-
-  if size.width * size.height > picture.max_squares {
-    sides = "{size.width}x{size.height}"
-    fail BadInput { message: "{sides} is too large to draw: the most is {picture_limit} squares" }
-  }
-}
-
-fn check_regions(size: Dimensions) {
-  claim succeeds == (size.width * size.height <= 10_000)
-
-  if size.width * size.height > regions.max_squares {
-    sides = "{size.width}x{size.height}"
-    fail BadInput { message: "{sides} is too large to split: the most is {regions_limit} squares" }
+// The limit is only for the message, which shouldn't offer a size that the command would refuse.
+fn read_dimensions(text: Str, limit: Limit?) -> Dimensions {
+  board.parse_dimensions(text) else {
+    most = limit?.text() else "2^48"
+    fail BadInput {
+      message: "\"{text}\" isn't a size: write WxH, such as 8x8, with 1 to {most} squares in all",
+    }
   }
 }
 
@@ -132,12 +131,7 @@ fn fault_text(fault: board.Fault) -> Text {
   }
 }
 
-fn read_board(size: Text?, drawing: cli.FileOrDash?, limit: Str) -> Board {
-  file = drawing else return Board.rectangle(read_dimensions(size else "8x8", limit))
-  if size is not none {
-    fail BadInput { message: "give --size or --board, and not both" }
-  }
-
+fn read_drawing(file: cli.FileOrDash) -> Board {
   contents = io.reader_or_stdin(file.path()).read_all() catch e { fail BadInput { message: "{e}" } }
 
   board.parse_drawing(contents.utf8_lossy()) catch e {
@@ -155,8 +149,27 @@ fn read_square(text: Str) -> Square {
     else fail BadInput { message: "\"{text}\" isn't a square: write one such as a1" }
 }
 
-fn check_square(square: Square, on: Board) {
-  if not on.has(square) { fail BadInput { message: "{square} isn't on the board" } }
+// Returns a board that has the `needed` squares, and is within the command's limit if it has one.
+fn read_board(
+  limit: Limit?,
+  size: Text?,
+  drawing: cli.FileOrDash? = none,
+  wrap: Bool = false,
+  needed: [Square] = [],
+) -> Board {
+  var on = match (size, drawing) {
+    (_, none) => Board.rectangle(read_dimensions(size else "8x8", limit))
+    (none, some(file)) => read_drawing(file)
+    else => fail BadInput { message: "give --size or --board, and not both" }
+  }
+
+  if wrap { on.join_edges() }
+  if needed.first_where(square => not on.has(square)) is some(square) {
+    fail BadInput { message: "{square} isn't on the board" }
+  }
+
+  if limit is some(own) { own.check(on.size) }
+  on
 }
 
 fn should_paint(when: When) -> Bool {
@@ -176,31 +189,23 @@ fn run(command: Command) -> Answer {
     :reach(words, options) => report.reach(read_jumps(words), read_offset(options.to))
     :colors(words, options) => {
       jumps = read_jumps(words)
-      size = read_dimensions(options.size, picture_limit)
-      check_picture(size)
-      report.colors(jumps, size, should_paint(options.color))
+      shown = read_board(:picture, options.size)
+      report.colors(jumps, shown.size, should_paint(options.color))
+    }
+    :route(words, options) => {
+      (jumps, start, end) = (read_jumps(words), read_square(options.from), read_square(options.to))
+      on = read_board(limit: none, options.size, options.board, options.wrap, [start, end])
+      report.route(jumps, on, start, end)
     }
     :map(words, options) => {
       (jumps, start) = (read_jumps(words), read_square(options.from))
-      var on = read_board(options.size, options.board, picture_limit)
-      if options.wrap { on.join_edges() }
-      check_square(start, on)
-      check_picture(on.size)
+      on = read_board(:picture, options.size, options.board, options.wrap, [start])
       report.map(jumps, on, start)
     }
     :regions(words, options) => {
       jumps = read_jumps(words)
-      on = read_board(options.size, options.board, regions_limit)
-      check_regions(on.size)
+      on = read_board(:regions, options.size, options.board)
       report.split(jumps, on, should_paint(options.color))
-    }
-    :route(words, options) => {
-      (jumps, start, end) = (read_jumps(words), read_square(options.from), read_square(options.to))
-      var on = read_board(options.size, options.board, board_limit)
-      if options.wrap { on.join_edges() }
-      check_square(start, on)
-      check_square(end, on)
-      report.route(jumps, on, start, end)
     }
   }
 }
