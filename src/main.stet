@@ -13,25 +13,25 @@ import ./report { Answer }
 // A JUMP is X,Y for one vector, M:N for that leap in all eight directions, or a name such as
 // knight. Every jump can also be made in reverse.
 type Command =
-  | describe(jump: Words)        // say what the piece can reach on the endless board
-  | reach(jump: Words, Reach)    // say whether it can ever reach a square, or why not
-  | colors(jump: Words, Colors)  // draw the classes of the endless board
-  | route(jump: Words, Route)    // find the fewest jumps between two squares of a board
+  | describe(jump: Words)               // say what the piece can reach on the endless board
+  | reach(jump: Words, ReachOptions)    // say whether it can ever reach a square, or why not
+  | colors(jump: Words, ColorsOptions)  // draw the classes of the endless board
+  | route(jump: Words, RouteOptions)    // find the fewest jumps between two squares of a board
   // draw the fewest jumps to each square, and find those that are cut off
-  | map(jump: Words, Survey)
+  | map(jump: Words, MapOptions)
   // draw the regions that a board splits into, and find the leaps that would join them
-  | regions(jump: Words, Regions)
+  | regions(jump: Words, RegionsOptions)
 
-data Reach {
+data ReachOptions {
   to: Text,  // the square's offset from the piece
 }
 
-data Colors {
+data ColorsOptions {
   size: Text = "12x12",  // how much to draw
   color: When = :auto,   // paint the squares, as well as lettering them
 }
 
-data Route {
+data RouteOptions {
   size: Text?,             // the board's width and height (8x8 unless there's a drawing)
   board: cli.FileOrDash?,  // a drawing of the board, with . for a square and # for a hole
   wrap: Bool,              // join the board's left and right edges
@@ -39,14 +39,14 @@ data Route {
   to: Text,                // where to end
 }
 
-data Survey {
+data MapOptions {
   size: Text?,             // the board's width and height (8x8 unless there's a drawing)
   board: cli.FileOrDash?,  // a drawing of the board, with . for a square and # for a hole
   wrap: Bool,              // join the board's left and right edges
   from: Text,              // where to start, such as a1
 }
 
-data Regions {
+data RegionsOptions {
   size: Text?,             // the board's width and height (8x8 unless there's a drawing)
   board: cli.FileOrDash?,  // a drawing of the board, with . for a square and # for a hole
   color: When = :auto,     // paint the squares, as well as lettering them
@@ -55,10 +55,10 @@ data Regions {
 type When = auto | on | off
 
 Command is cli.Cli
-Reach is cli.Cli { to as "--to X,Y" }
-Colors is cli.Cli { size as "--size WxH", color as "--color" }
+ReachOptions is cli.Cli { to as "--to X,Y" }
+ColorsOptions is cli.Cli { size as "--size WxH", color as "--color" }
 
-Route is cli.Cli {
+RouteOptions is cli.Cli {
   size as "--size WxH",
   board as "--board FILE",
   wrap as "--wrap",
@@ -66,11 +66,11 @@ Route is cli.Cli {
   to as "--to SQUARE"
 }
 
-Survey is cli.Cli {
+MapOptions is cli.Cli {
   size as "--size WxH", board as "--board FILE", wrap as "--wrap", from as "--from SQUARE"
 }
 
-Regions is cli.Cli {
+RegionsOptions is cli.Cli {
   size as "--size WxH", board as "--board FILE", color as "--color"
 }
 
@@ -205,7 +205,7 @@ fn run(command: Command) -> Answer {
     :regions(words, options) => {
       jumps = read_jumps(words)
       on = read_board(:regions, options.size, options.board)
-      report.split(jumps, on, should_paint(options.color))
+      report.regions(jumps, on, should_paint(options.color))
     }
   }
 }

@@ -465,7 +465,7 @@ test "each command passes on what it was given" (
     expect run_command("route {spelled} --board - {from} {to}", input: sketch.drawing())
       == result_of(report.route(jumps, drawn, start, end))
     expect run_command("regions {spelled} --board -", input: sketch.drawing())
-      == result_of(report.split(jumps, drawn, false))
+      == result_of(report.regions(jumps, drawn, false))
 
     var joined = drawn
     joined.join_edges()

@@ -286,7 +286,7 @@ fn status_mark(status: Status) -> Text {
 
 // Draws the board with a letter for each region, describes each, and lists the leaps that would
 // join them.
-pub fn split(jumps: [Vector], board: Board, is_painted: Bool) -> Answer {
+pub fn regions(jumps: [Vector], board: Board, is_painted: Bool) -> Answer {
   proved require not board.is_cylinder, board.size.width * board.size.height <= regions.max_squares
   claim terminates
   claim never panics except ["deep recursion"]

@@ -293,8 +293,8 @@ test "every mark and total of a map is true" (words: Words, sketch: Sketch) {
 fn region_name(number: Int) -> Text { model.column_name(number).upper_ascii() }
 
 // Returns the picture that `regions` prints for the sketch, and the lines below it.
-fn split_parts(jumps: [Vector], sketch: Sketch) -> (Text, List<Text>) {
-  answer = split(jumps, parse_drawing(sketch.drawing()), false)
+fn regions_parts(jumps: [Vector], sketch: Sketch) -> (Text, List<Text>) {
+  answer = regions(jumps, parse_drawing(sketch.drawing()), false)
   expect not answer.is_negative
   said = blanks(answer.text, "_\n\n_")
   expect said[1].ends_with("\n")
@@ -306,7 +306,7 @@ test "each region has its own letter, in order, and a hole has none" (
   sketch: Sketch,
 ) {
   jumps = model.jumps_of(words)
-  (drawing, lines) = split_parts(jumps, sketch)
+  (drawing, lines) = regions_parts(jumps, sketch)
   expected = model.slow_regions(jumps, sketch.squares())
   expect lines[0] == "Regions: {expected.size}"
 
@@ -324,7 +324,7 @@ test "each region has its own letter, in order, and a hole has none" (
 test "regions are lettered and painted as classes are, where they're the same" {
   (height, is_painted) = (each(1, 13, 26, 27), each(false, true))
   (jumps, size) = ([Vector { x: 1, y: 0 }], Dimensions { width: 2, height })
-  drawn = split(jumps, Board.rectangle(size), is_painted).text.lines()
+  drawn = regions(jumps, Board.rectangle(size), is_painted).text.lines()
   for at, line in colors(jumps, size, is_painted).text.lines()[..height] {
     // The rows are named differently.
     expect drawn[at].trim_start().cut(' ').1 == line.trim_start().cut(' ').1
@@ -352,7 +352,7 @@ test "each region's line has its size, and the first of its longest trips" (
   sketch: Sketch,
 ) {
   jumps = model.jumps_of(words)
-  lines = split_parts(jumps, sketch).1
+  lines = regions_parts(jumps, sketch).1
   expected = model.slow_regions(jumps, sketch.squares())
   expect lines.size == expected.size + 3
   for number, region in expected {
@@ -368,7 +368,7 @@ test "a region is cut off from the earliest in its class, and the classes are co
 ) {
   jumps = model.jumps_of(words)
   piece = jumps.map(jump => far(jump))
-  lines = split_parts(jumps, sketch).1
+  lines = regions_parts(jumps, sketch).1
   expected = model.slow_regions(jumps, sketch.squares())
   var class_count = 0
   for number, region in expected {
@@ -392,7 +392,7 @@ test "a region is cut off from the earliest in its class, and the classes are co
 test "a leap is listed just if adding it leaves one region" (words: Words, sketch: Sketch) {
   (jumps, squares) = (model.jumps_of(words), sketch.squares())
   (width, height) = sketch.shape.sides()
-  lines = split_parts(jumps, sketch).1
+  lines = regions_parts(jumps, sketch).1
   said = blanks(lines[lines.size - 1], "Extra leap: _")[0]
   if model.slow_regions(jumps, squares).size < 2 {
     expect said == "none is needed"
