@@ -176,6 +176,8 @@ pub fn route(jumps: [Vector], board: Board, start: Square, end: Square) -> Answe
     }
   }
 
+  // A refusal has the right cause: the edges if the squares share a class on this board, and
+  // otherwise a true divisibility reason. This takes the sentences from the code, right or wrong.
   spec gap = offset_between(start, end)
   claim if result.is_negative {
     if can_reach(with_lap(jumps, board), gap) {
@@ -185,6 +187,8 @@ pub fn route(jumps: [Vector], board: Board, start: Square, end: Square) -> Answe
     }
   }
 
+  // So this spells out the first line for itself, and holds it to the place that it names. It would
+  // catch "on any board" said of a cylinder, but says nothing about the reason on the second line.
   claim if result.is_negative { is_true_as_worded(result.text, jumps, board, start, end) }
 
   offset = start.offset_to(end)
@@ -256,13 +260,7 @@ pub fn map(jumps: [Vector], board: Board, start: Square) -> Answer {
 
   rows = survey.of(jumps, board, start)
   Totals { reached, farthest, other_classes, cut_off } = survey.totals(rows)
-  drawing = picture.draw(
-    List.filled_by(board.size.width, x => picture.letters(x)),
-    List.filled_by(board.size.height, y => "{y + 1}"),
-    "{farthest}".size,
-    (x, y) => Cell { label: status_mark(rows[y][x]) },
-  )
-
+  drawing = draw_board(board, "{farthest}".size, (x, y) => Cell { label: status_mark(rows[y][x]) })
   listed = if cut_off.is_empty() { "" } else { ":{squares_text(cut_off)}" }
   text = """
     {drawing}
@@ -273,6 +271,15 @@ pub fn map(jumps: [Vector], board: Board, start: Square) -> Answer {
     """
 
   Answer { text }
+}
+
+// Names the columns and rows as in chess. No label may be longer than `label_size`.
+fn draw_board(board: Board, label_size: Int, cell_at: fn(Size, Size) -> Cell) -> Text {
+  proved require board.size.width * board.size.height <= picture.max_squares
+
+  columns = List.filled_by(board.size.width, x => picture.letters(x))
+  rows = List.filled_by(board.size.height, y => "{y + 1}")
+  picture.draw(columns, rows, label_size, cell_at)
 }
 
 fn status_mark(status: Status) -> Text {
@@ -292,34 +299,28 @@ pub fn regions(jumps: [Vector], board: Board, is_painted: Bool) -> Answer {
   claim never panics except ["deep recursion"]
 
   found = regions.of(jumps, board)
-  drawing = picture.draw(
-    List.filled_by(board.size.width, x => picture.letters(x)),
-    List.filled_by(board.size.height, y => "{y + 1}"),
-    if found.is_empty() { 1 } else { class_label(found.size - 1).size },
-    (x, y) => region_cell(found, Square { x, y }, is_painted),
-  )
-
   earliest = regions.earliest_in_class(jumps, board, found)
   var text = """
-    {drawing}
+    {draw_regions(board, found, is_painted)}
     Regions: {found.size.with_commas()}
     Classes on this board: {regions.class_count(earliest).with_commas()}
 
     """
 
   for number, region in found {
-    trip = trip_text(regions.longest_trip(jumps, board, region))
-    text.add("{class_label(number)}: {region.size.with_noun("square")}, {trip}")
-    if earliest[number] < number {
-      text.add("; cut off from {class_label(earliest[number])} by the edges")
-    }
-
-    text.add("\n")
+    trip = regions.longest_trip(jumps, board, region)
+    text.add(region_line(number, region.size, trip, earliest[number]))
   }
 
-  cure = if found.size < 2 { "none is needed" } else { leaps_text(leaps.joining(jumps, board)) }
-  text.add("Extra leap: {cure}\n")
+  text.add("Extra leap: {extra_leap_text(jumps, board, found)}\n")
   Answer { text }
+}
+
+fn draw_regions(board: Board, found: [Region], is_painted: Bool) -> Text {
+  proved require board.size.width * board.size.height <= picture.max_squares
+
+  label_size = if found.is_empty() { 1 } else { class_label(found.size - 1).size }
+  draw_board(board, label_size, (x, y) => region_cell(found, Square { x, y }, is_painted))
 }
 
 fn region_cell(found: [Region], square: Square, is_painted: Bool) -> Cell {
@@ -349,12 +350,23 @@ pub proof fn letters_are_exact(
   }
 }
 
+// `earliest` is the number of the first region in the same class, which may be this one.
+fn region_line(number: Size, square_count: Size, trip: Trip, earliest: Size) -> Text {
+  blame = if earliest < number { "; cut off from {class_label(earliest)} by the edges" } else { "" }
+  "{class_label(number)}: {square_count.with_noun("square")}, {trip_text(trip)}{blame}\n"
+}
+
 fn trip_text(trip: Trip) -> Text {
   if trip.length == 0 { return "stuck on {trip.start}" }
   "longest trip {trip.length.with_noun("jump")}, {trip.start} to {trip.end}"
 }
 
-fn leaps_text(cures: [Vector]) -> Text {
+fn extra_leap_text(jumps: [Vector], board: Board, found: [Region]) -> Text {
+  proved require not board.is_cylinder, board.size.width * board.size.height <= regions.max_squares
+  proved require (found.size == 1) == regions.is_one_region(jumps, board)
+
+  if found.size < 2 { return "none is needed" }
+  cures = leaps.joining(jumps, board)
   if cures.is_empty() { return "no one leap would join all the regions" }
   listed = cures.map(leap => "{leap.x}:{leap.y}").join(" ")
   "{cures.size.with_commas()} would join all the regions: {listed}"
