@@ -30,11 +30,7 @@ pub proof fn classes_are_exact(jumps: [Vector], one: Vector, other: Vector) {
 
   spec lattice = Lattice.of(jumps)
   spec (a, b) = (class_of(lattice, one), class_of(lattice, other))
-  spec from_a = point(one.x - a.x.value(), one.y - a.y.value())
-  spec from_b = point(other.x - b.x.value(), other.y - b.y.value())
-  spec between = point(other.x - one.x, other.y - one.y)
-  has_difference(lattice, from_b, from_a)
-  if lattice.has(between) { first_is_unique(lattice, a, b) }
+  same_class(lattice, a, point(one.x, one.y), b, point(other.x, other.y))
 }
 
 // The number of each square's class, by rows from 0,0, and how many numbers that takes.

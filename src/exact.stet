@@ -111,9 +111,7 @@ proof fn weights_stay_small(a: Int, b: Int, division: Division, inner: Bezout) {
   }
 }
 
-pub fn gcd(a: Integer, b: Integer) -> Integer { bezout(a, b).gcd }
-
-expect gcd(whole(-12), whole(18)) == whole(6)
-expect gcd(whole(0), whole(0)) == whole(0)
+expect bezout(whole(-12), whole(18)).gcd == whole(6)
+expect bezout(whole(0), whole(0)).gcd == whole(0)
 expect divide(whole(-7), whole(3)).remainder == whole(2)
 expect divide(whole(-7), whole(0)).remainder == whole(-7)
