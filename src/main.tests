@@ -2,6 +2,7 @@
 import server/scenarios { CommandResult, run_command }
 import ./model { Sketch, square_name }
 import ./reader
+import ./test_boards { board_of }
 
 fn with_tool(scene: fn()) {
   files = [
@@ -459,7 +460,7 @@ test "each command passes on what it was given" (
     expect run_command("map {spelled} --size {width}x{height} {from}")
       == result_of(report.map(jumps, Board.rectangle(size), start))
 
-    drawn = board.parse_drawing(sketch.drawing())
+    drawn = board_of(sketch)
     expect run_command("map {spelled} --board - {from}", input: sketch.drawing())
       == result_of(report.map(jumps, drawn, start))
     expect run_command("route {spelled} --board - {from} {to}", input: sketch.drawing())
@@ -467,8 +468,7 @@ test "each command passes on what it was given" (
     expect run_command("regions {spelled} --board -", input: sketch.drawing())
       == result_of(report.regions(jumps, drawn, false))
 
-    var joined = drawn
-    joined.join_edges()
+    joined = board_of(sketch, wraps: true)
     expect run_command("map {spelled} --board - --wrap {from}", input: sketch.drawing())
       == result_of(report.map(jumps, joined, start))
     expect run_command("route {spelled} --board - --wrap {from} {to}", input: sketch.drawing())

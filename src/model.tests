@@ -45,6 +45,8 @@ pub fn far(vector: Vector) -> Far {
   Far { x: Integer.from_int(vector.x), y: Integer.from_int(vector.y) }
 }
 
+pub fn far_jumps(jumps: [Vector]) -> List<Far> { jumps.map(jump => far(jump)) }
+
 // The common factor of some jumps' coordinates, and that of the areas that their pairs span. If the
 // area isn't 0, it's the number of classes.
 pub data Factors { coordinate: Nat, area: Nat }
@@ -67,7 +69,7 @@ test "the two models of the endless board agree" (pairs: SmallPiece) {
   jumps = vectors(pairs)
   reached = flood(jumps)
   for square in nearby_squares() {
-    expect reaches(jumps.map(jump => far(jump)), far(square)) == reached.has(square)
+    expect reaches(far_jumps(jumps), far(square)) == reached.has(square)
   }
 }
 

@@ -1,34 +1,35 @@
 import ./model { Known, Words, with_reverses }
 
-fn jumps_of(words: [Text]) -> Text { parse_jumps(words).map(jump => "{jump}").join(" ") }
+// Reads the words, and writes out their jumps.
+fn listing(words: [Text]) -> Text { parse_jumps(words).map(jump => "{jump}").join(" ") }
 
 test "a vector is one jump, and a leap or a name has every direction" {
-  expect jumps_of(["-3,1"]) == "-3,1"
-  expect jumps_of(["1:2"]) == "1,2 1,-2 2,1 2,-1"
-  expect jumps_of(["knight"]) == jumps_of(["1:2"])
-  expect jumps_of(["wazir", "ferz"]) == "0,1 1,0 1,1 1,-1"
+  expect listing(["-3,1"]) == "-3,1"
+  expect listing(["1:2"]) == "1,2 1,-2 2,1 2,-1"
+  expect listing(["knight"]) == listing(["1:2"])
+  expect listing(["wazir", "ferz"]) == "0,1 1,0 1,1 1,-1"
 }
 
 test "a jump that is repeated or reversed counts once" {
-  expect jumps_of(["1,2", "-1,-2", "1,2", "0:0"]) == "1,2 0,0"
+  expect listing(["1,2", "-1,-2", "1,2", "0:0"]) == "1,2 0,0"
 }
 
 test "anything else is refused" {
   word = each("", "1", "1,", ",1", "1,2,3", "1:2,3", "1.5,2", "rook", "1, 2")
-  expect jumps_of([word]) fails UnknownJump { .. }
+  expect listing([word]) fails UnknownJump { .. }
 }
 
 test "a number has to fit in 64 bits, and so does its negative" {
-  expect jumps_of(["-9223372036854775807,0"]) == "-9223372036854775807,0"
-  expect jumps_of(["-9223372036854775808,0"]) fails UnknownJump { .. }
-  expect jumps_of(["0,9223372036854775808"]) fails UnknownJump { .. }
+  expect listing(["-9223372036854775807,0"]) == "-9223372036854775807,0"
+  expect listing(["-9223372036854775808,0"]) fails UnknownJump { .. }
+  expect listing(["0,9223372036854775808"]) fails UnknownJump { .. }
 }
 
 test "a printed vector reads back" (vector: Vector) { expect parse_vector("{vector}") == vector }
 
 test "the zebra and the giraffe" {
-  expect jumps_of(["zebra"]) == "2,3 2,-3 3,2 3,-2"
-  expect jumps_of(["giraffe"]) == "1,4 1,-4 4,1 4,-1"
+  expect listing(["zebra"]) == "2,3 2,-3 3,2 3,-2"
+  expect listing(["giraffe"]) == "1,4 1,-4 4,1 4,-1"
 }
 
 test "each name is the leaper that's known by it" {

@@ -1,8 +1,8 @@
 // These tests read back what's printed for generated pieces, and check it against the models.
 import big { Nat }
-import ./board { parse_drawing }
-import ./model { Far, Shape, Sketch, Small, Words, factors, far, reaches, square_name }
+import ./model { Far, Shape, Sketch, Small, Words, factors, far, far_jumps, reaches, square_name }
 import ./reader { blanks }
+import ./test_boards { board_of }
 
 // The squares on which to try a sentence. The far ones are in the piece's reach, or just beside it.
 fn probes(jumps: [Vector]) -> List<Far> {
@@ -13,12 +13,12 @@ fn probes(jumps: [Vector]) -> List<Far> {
 
   near = model.nearby_squares().filter(square => square.y >= 0)
   near.map(square => Far { x: end.x.add_int(square.x), y: end.y.add_int(square.y) })
-    + jumps.map(jump => far(jump))
+    + far_jumps(jumps)
 }
 
 fn expect_true_reach(text: Str, jumps: [Vector]) {
   conditions = reader.conditions(text)
-  piece = jumps.map(jump => far(jump))
+  piece = far_jumps(jumps)
   for square in probes(jumps) {
     expect conditions.all(condition => condition.holds_at(square)) == reaches(piece, square)
   }
@@ -69,7 +69,7 @@ fn expect_true_description(jumps: [Vector]) {
 
     """)
 
-  piece = jumps.map(jump => far(jump))
+  piece = far_jumps(jumps)
   expect reader.vectors(said[0]) == piece and not answer.is_negative
   expect_true_basis(said[1], piece)
   expect_true_reach(said[2], jumps)
@@ -94,8 +94,7 @@ test "a jump that was already in reach changes only the list of jumps" (
   jumps = model.jumps_of(words)
   extra = Vector { x, y }
   (before, after) = (describe(jumps).text, describe([extra] + jumps.reversed()).text)
-  expect (before.lines()[1..] == after.lines()[1..])
-    == reaches(jumps.map(jump => far(jump)), far(extra))
+  expect (before.lines()[1..] == after.lines()[1..]) == reaches(far_jumps(jumps), far(extra))
 }
 
 // The reason has to be true of every jump, and false of the offset, whose sum it has to give.
@@ -110,7 +109,7 @@ fn expect_true_reason(text: Str, jumps: [Vector], offset: Vector) {
 fn expect_true_verdict(jumps: [Vector], target: Vector) {
   answer = reach(jumps, target)
   name = "{target.x},{target.y}"
-  expect answer.is_negative != reaches(jumps.map(jump => far(jump)), far(target))
+  expect answer.is_negative != reaches(far_jumps(jumps), far(target))
   if answer.is_negative {
     expect_true_reason(blanks(answer.text, "{name} can never be reached.\n_")[0], jumps, target)
   } else {
@@ -129,7 +128,7 @@ test "two squares have the same letter just if the piece can travel between them
   shape: Shape,
 ) {
   jumps = model.jumps_of(words)
-  piece = jumps.map(jump => far(jump))
+  piece = far_jumps(jumps)
   (width, height) = shape.sides()
   answer = colors(jumps, Dimensions { width, height }, false)
   said = blanks(answer.text, """
@@ -188,12 +187,6 @@ test "paint changes no letter, and a class has one paint of twelve" (words: Word
   expect Set.of(paints.values()).size == min(paints.size, 12)
 }
 
-fn board_of(sketch: Sketch, wraps: Bool) -> Board {
-  var board = parse_drawing(sketch.drawing())
-  if wraps { board.join_edges() }
-  board
-}
-
 // The jumps as they look on the flat map. Round the join, even standing still can be a whole lap.
 fn jumps_on(words: Words, sketch: Sketch, wraps: Bool) -> List<Vector> {
   jumps = model.jumps_of(words)
@@ -221,7 +214,7 @@ fn expect_true_refusal(text: Str, jumps: [Vector], start: Square, end: Square) -
     steps += model.round_the_join(jumps, width) + [Vector { x: width, y: 0 }]
   }
 
-  expect reaches(steps.map(jump => far(jump)), far(offset)) == is_cut_off
+  expect reaches(far_jumps(steps), far(offset)) == is_cut_off
   if not is_cut_off { expect_true_reason(said[1], steps, offset) }
   said[0]
 }
@@ -264,9 +257,7 @@ test "every mark and total of a map is true" (words: Words, sketch: Sketch) {
 
   distances = model.slow_distances(jumps, squares, start)
   missed = squares.filter(square => not distances.has(square))
-  cut_off = missed.filter(square => {
-    reaches(jumps.map(jump => far(jump)), far(model.offset(start, square)))
-  })
+  cut_off = missed.filter(square => { reaches(far_jumps(jumps), far(model.offset(start, square))) })
 
   (width, height) = sketch.shape.sides()
   labels = reader.labels(said[0])
@@ -294,7 +285,7 @@ fn region_name(number: Int) -> Text { model.column_name(number).upper_ascii() }
 
 // Returns the picture that `regions` prints for the sketch, and the lines below it.
 fn regions_parts(jumps: [Vector], sketch: Sketch) -> (Text, List<Text>) {
-  answer = regions(jumps, parse_drawing(sketch.drawing()), false)
+  answer = regions(jumps, board_of(sketch), false)
   expect not answer.is_negative
   said = blanks(answer.text, "_\n\n_")
   expect said[1].ends_with("\n")
@@ -367,7 +358,7 @@ test "a region is cut off from the earliest in its class, and the classes are co
   sketch: Sketch,
 ) {
   jumps = model.jumps_of(words)
-  piece = jumps.map(jump => far(jump))
+  piece = far_jumps(jumps)
   lines = regions_parts(jumps, sketch).1
   expected = model.slow_regions(jumps, sketch.squares())
   var class_count = 0

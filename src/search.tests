@@ -1,8 +1,9 @@
 import random
-import ./board { Dimensions, parse_drawing }
+import ./board { Dimensions }
 import ./distances { distances_from }
 import ./model { Short, Sketch, SmallPiece, Words, is_one_jump, slow_distances }
 import ./piece
+import ./test_boards { board_of, cylinder }
 
 fn expect_shortest_routes(jumps: [Vector], board: Board, squares: [Square], start: Square) {
   steps = if board.is_cylinder { model.round_the_join(jumps, board.size.width) } else { jumps }
@@ -29,21 +30,9 @@ test "routes are legal, and as short as a slow search finds" (
   expect_shortest_routes(model.vectors(pairs), board, squares, squares[Int(pick) % squares.size])
 }
 
-test "routes never land in a hole" (pairs: SmallPiece, holes: List<(Short, Short)>, pick: u8) {
-  var squares = List<Square>(), drawing = ""
-  for y in reverse 0..5 {
-    for x in 0..6 {
-      is_hole = holes.has((x + 1, y + 1))
-      drawing.add(if is_hole { "#" } else { "." })
-      if not is_hole { squares.push(Square { x, y }) }
-    }
-
-    drawing.add("\n")
-  }
-
-  if squares.is_empty() { return }
-  start = squares[Int(pick) % squares.size]
-  expect_shortest_routes(model.vectors(pairs), parse_drawing(drawing), squares, start)
+test "routes never land in a hole" (pairs: SmallPiece, holes: List<u8>, pick: u8) {
+  sketch = Sketch { shape: :small(6, 5), holes, pick }
+  expect_shortest_routes(model.vectors(pairs), board_of(sketch), sketch.squares(), sketch.start())
 }
 
 test "a jump that is far longer than the board is never made" {
@@ -53,16 +42,11 @@ test "a jump that is far longer than the board is never made" {
   expect shortest_route(jumps, board, Square { x: 1, y: 1 }, Square { x: 1, y: 2 }) is none
 }
 
-fn cylinder(take board: Board) -> Board {
-  board.join_edges()
-  board
-}
-
 test "routes on a cylinder are legal, and as short as a slow search finds" (
   words: Words,
   sketch: Sketch,
 ) {
-  board = cylinder(parse_drawing(sketch.drawing()))
+  board = board_of(sketch, wraps: true)
   expect_shortest_routes(model.jumps_of(words), board, sketch.squares(), sketch.start())
 }
 
