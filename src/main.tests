@@ -1,175 +1,14 @@
 // These tests run the real main on a simulated machine.
 import server/scenarios { CommandResult, run_command }
+import ./commands/helpers { expect_answer, expect_refusal, is_painted, with_tool }
 import ./model { Sketch, square_name }
-import ./reader
 import ./test_boards { board_of }
-
-fn with_tool(scene: fn()) {
-  files = [
-    ("wall", "...\n##.\n...\n"),
-    ("ragged", "...\n..\n"),
-    ("typo", "..o\n"),
-    ("empty", ""),
-    ("slant.txt", "\n  ...\n ...\n...\n"),
-  ]
-
-  scenarios.run(
-    main,
-    autostart: false,
-    files: files.map(((name, text)) => (name, text.bytes)),
-    scene,
-  )
-}
-
-// Expects the command to print nothing but an error that has these words in it, and exit with 2.
-fn expect_refusal(arguments: Str, words: Str, input: Str = "") {
-  outcome = run_command(arguments, input: input)
-  expect outcome.exit_code == 2 and outcome.stdout == ""
-  expect outcome.stderr.contains(words)
-}
-
-// Expects the command to print these lines and no error.
-fn expect_answer(arguments: Str, lines: Str, exit_code: Int = 0, input: Str = "") {
-  expect run_command(arguments, input: input) == CommandResult { exit_code, stdout: "{lines}\n" }
-}
-
-test "describe a piece that is bound to one color" with scenarios {
-  with_tool(
-    () => expect_answer(
-      "describe camel",
-      """
-        Jumps:      1,3 1,-3 3,1 3,-1 (and in reverse)
-        Basis:      2,0 1,1
-        Reaches:    the squares where x - y is a multiple of 2
-        Classes:    2
-        Extra jump: 1,0 would join all the classes
-        """,
-    )
-  )
-}
-
-test "describe a piece that keeps to a line" with scenarios {
-  with_tool(
-    () => expect_answer(
-      "describe -4,6 6,-9",
-      """
-        Jumps:      -4,6 6,-9 (and in reverse)
-        Basis:      -2,3
-        Reaches:    the squares where y is a multiple of 3 and 3x + 2y is 0
-        Classes:    infinitely many
-        Extra jump: -1,1 would join all the classes
-        """,
-    )
-  )
-}
-
-test "describe a piece that can't move" with scenarios {
-  with_tool(
-    () => expect_answer(
-      "describe 0,0",
-      """
-        Jumps:      0,0 (and in reverse)
-        Basis:      none
-        Reaches:    the squares where y is 0 and x is 0
-        Classes:    infinitely many
-        Extra jump: 0:1 would join all the classes; no one vector would, since the piece can't move
-        """,
-    )
-  )
-}
-
-test "describe suggests a leap where no one vector is enough" with scenarios {
-  with_tool(
-    () => expect_answer(
-      "describe dabbaba",
-      """
-        Jumps:      0,2 2,0 (and in reverse)
-        Basis:      2,0 0,2
-        Reaches:    the squares where y is a multiple of 2 and x is a multiple of 2
-        Classes:    4
-        Extra jump: 0:1 would join all the classes; no one vector would, since every coordinate is a multiple of 2
-        """,
-    )
-  )
-}
-
-test "describe is exact beyond 64 bits" with scenarios {
-  (longest, area) = ("9223372036854775807", "85070591730234615847396907784232501250")
-  with_tool(
-    () => expect_answer(
-      "describe {longest},1 -1,{longest} 1,-{longest}",
-      """
-        Jumps:      {longest},1 -1,{longest} (and in reverse)
-        Basis:      {area},0 {longest},1
-        Reaches:    the squares where x - {longest}y is a multiple of {area}
-        Classes:    {area}
-        Extra jump: 1,0 would join all the classes
-        """,
-    )
-  )
-}
-
-test "describe suggests no jump where none is needed" with scenarios {
-  with_tool(() => {
-    expect run_command("describe knight").stdout.ends_with("Extra jump: none is needed\n")
-  })
-}
-
-test "a piece that is given its extra jump has one class" (words: model.Words) with scenarios {
-  with_tool(() => {
-    command = "describe {model.spelled(words).join(" ")}"
-    said = reader.blanks(run_command(command).stdout, "_\nClasses:    _\nExtra jump: _ _")
-    if said[1] != "1" {
-      expect run_command("{command} {said[2]}").stdout.contains("\nClasses:    1\n")
-    }
-  })
-}
 
 test "a missing or unknown jump is refused" with scenarios {
   with_tool(() => {
     expect_refusal("describe", "too few arguments")
     expect_refusal("describe knight rook", "leaper: \"rook\" isn't a jump")
   })
-}
-
-test "reach says yes, or gives the reason and exits with 1" with scenarios {
-  with_tool(() => {
-    expect_answer("reach knight --to -7,0", "-7,0 can be reached. The piece reaches every square.")
-    expect_answer(
-      "reach alfil --to 2,0",
-      lines: """
-        2,0 can never be reached.
-        For every jump, x - y is a multiple of 4, but for the offset 2,0 it is 2.
-        """,
-      exit_code: 1,
-    )
-    expect_answer(
-      "reach 1,2 --to 2,2",
-      lines: """
-        2,2 can never be reached.
-        For every jump, 2x - y is 0, but for the offset 2,2 it is 2.
-        """,
-      exit_code: 1,
-    )
-    expect_answer(
-      "reach 2,1 -1,2 --to 1,0",
-      lines: """
-        1,0 can never be reached.
-        For every jump, x - 2y is a multiple of 5, but for the offset 1,0 it is 1.
-        """,
-      exit_code: 1,
-    )
-    expect_refusal("reach knight --to a1", "\"a1\" isn't an offset")
-  })
-}
-
-test "an offset may have a plus sign and leading zeros" with scenarios {
-  with_tool(
-    () => expect_answer(
-      "reach camel --to +03,-001",
-      "3,-1 can be reached. The piece reaches the squares where x - y is a multiple of 2.",
-    )
-  )
 }
 
 test "if an option is given twice, the last one counts" with scenarios {
@@ -186,48 +25,6 @@ test "if an option is given twice, the last one counts" with scenarios {
         """,
     )
   )
-}
-
-test "colors gives each class a letter" with scenarios {
-  with_tool(() => {
-    expect_answer(
-      "colors 2,1 -1,2 --size 6x3",
-      """
-        2  B C D E A B
-        1  D E A B C D
-        0  A B C D E A
-           0 1 2 3 4 5
-
-        The piece can travel between squares that have the same letter, and no others.
-        Classes: 5 (5 shown)
-        """,
-    )
-    expect run_command("colors 0,1 --size 28x1").stdout.contains("  Y  Z AA AB\n")
-    expect_refusal("colors knight --size 0x3", "\"0x3\" isn't a size")
-  })
-}
-
-fn is_painted(arguments: Str, has_terminal: Bool) -> Bool {
-  run_command(arguments, has_terminal: has_terminal).stdout.contains("\u{1b}[30;48;5;222m")
-}
-
-test "colors paints on a terminal, or when it's asked to" with scenarios {
-  with_tool(() => {
-    expect is_painted("colors ferz", has_terminal: true)
-    expect is_painted("colors ferz --color on", has_terminal: false)
-    expect not is_painted("colors ferz --color off", has_terminal: true)
-    expect not is_painted("NO_COLOR=1 colors ferz", has_terminal: true)
-  })
-}
-
-test "colors paints a terminal only if it can show colors" with scenarios {
-  with_tool(() => {
-    expect not is_painted("TERM=dumb colors ferz", has_terminal: true)
-    expect is_painted("TERM=dumb colors ferz --color on", has_terminal: true)
-    expect is_painted("TERM=xterm colors ferz", has_terminal: true)
-    expect is_painted("TERM=xterm-256color NO_COLOR= colors ferz", has_terminal: true)
-    expect not is_painted("TERM=xterm-256color colors ferz", has_terminal: false)
-  })
 }
 
 test "route prints a shortest route" with scenarios {
