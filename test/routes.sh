@@ -1,18 +1,14 @@
 #!/bin/sh
 # Runs `route` in the built program, $PROGRAM, on boards that are far too large to search.
-set -eu
+. "$(dirname "$0")/helpers.sh"
 
 # Takes the exit code, some words of the answer, the two ends, and then the piece and the board.
-# Each way has 10 seconds of the processor's time, so that a busy machine doesn't fail this.
 both_ways() {
-  wanted=$1 words=$2 from=$3 to=$4
+  exit_code=$1 words=$2 from=$3 to=$4
   shift 4
   for ends in "--from $from --to $to" "--from $to --to $from"; do
-    code=0
-    (ulimit -t 10 && exec "$PROGRAM" route "$@" $ends) > route.out 2>&1 || code=$?
-    [ "$code" = "$wanted" ] && grep -qF -- "$words" route.out && continue
-    echo "$ends: expected '$words', but got exit code $code: $(head -c 200 route.out)"
-    exit 1
+    within 10 leaper "$exit_code" route "$@" $ends
+    printed "$words"
   done
 }
 

@@ -1,19 +1,6 @@
 #!/bin/sh
 # Runs the built program, $PROGRAM, on real files and on large inputs.
-set -eu
-
-# Runs the program, saves what it prints in the files out and err, and checks its exit code.
-leaper() {
-  wanted=$1
-  shift
-  code=0
-  "$PROGRAM" "$@" > out 2> err || code=$?
-  [ "$code" = "$wanted" ] || { echo "$1: exit code $code, not $wanted: $(cat err)"; exit 1; }
-}
-
-printed() {
-  grep -qF -- "$1" out || { echo "expected '$1' in: $(tail -n 5 out | cut -c 1-200)"; exit 1; }
-}
+. "$(dirname "$0")/helpers.sh"
 
 leaper 0 --help
 printed 'usage: leaper'
@@ -29,11 +16,11 @@ leaper 0 regions ferz --board wall.txt
 printed 'Regions: 5'
 
 # Output that can't be written is reported.
-loses_output() {
-  code=0
-  "$PROGRAM" "$@" > /dev/full 2> err || code=$?
-  [ "$code" = 3 ] && grep -q 'output was lost' err || { echo "$*: lost output gave $code"; exit 1; }
-}
+loses_output() (
+  output=/dev/full
+  leaper 3 "$@"
+  complained 'output was lost'
+)
 
 if [ -e /dev/full ]; then
   loses_output --help
@@ -97,7 +84,8 @@ printed 'Classes: 8 (8 shown)'
 
 is_too_large() {
   leaper 2 "$@"
-  [ ! -s out ] && grep -qF 25,000,000 err || { echo "$*: $(cat err)"; exit 1; }
+  complained 25,000,000
+  [ ! -s out ] || fail "$*: printed an answer as well"
 }
 
 is_too_large map wazir --size 281474976710656x1 --from a1
