@@ -1,6 +1,32 @@
 #!/bin/sh
-# Runs `route` in the built program, $PROGRAM, on boards that are far too large to search.
+# Runs `route` in the built program, $PROGRAM, on long routes and on boards too large to search.
 . "$(dirname "$0")/helpers.sh"
+
+# A knight crosses an n by n board in 2 * floor((n + 1) / 3) jumps.
+leaper 0 route knight --size 2000x2000 --from a1 --to bxx2000
+printed '1,334 jumps: a1 '
+
+# A route may take in every square.
+leaper 0 route wazir --size 1x1000000 --from a1 --to a1000000
+printed '999,999 jumps: a1 a2 '
+
+# The far side of a cylinder is half its width away.
+leaper 0 route wazir --wrap --size 1000x1000 --from a1 --to sg1000
+printed '1,499 jumps: a1 '
+
+# No machine could hold this board, but a typo or a divisibility reason doesn't need it.
+vast=17592186044416x16
+leaper 2 route knight --size $vast --from A1 --to b3
+leaper 1 route camel --size $vast --from a1 --to a2
+printed 'a2 can never be reached from a1, on any board'
+
+# Nor does a short route.
+leaper 0 route knight --size $vast --from a1 --to b2
+printed '4 jumps: a1 b3 d2 c4 b2'
+
+# It can cross the join at any width.
+leaper 0 route wazir --wrap --size 281474976710656x1 --from b1 --to ayuvzowtnyn1
+printed '2 jumps: b1 a1 ayuvzowtnyn1'
 
 # Takes the exit code, some words of the answer, the two ends, and then the piece and the board.
 both_ways() {
