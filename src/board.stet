@@ -124,8 +124,6 @@ pub fn Board.squares(self) -> List<Square> {
 
   var squares = List<Square>()
   for y in 0..@size.height {
-    invariant are_in_order(squares) and squares.size <= y * @size.width
-
     for x in 0..@size.width {
       invariant every square: Square {
         squares.has(square) == (@has(square) and square.is_before(Square { x, y }))

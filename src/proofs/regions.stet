@@ -24,6 +24,8 @@ proof fn classes_go_by_firsts(jumps: [Vector], lattice: Lattice, board: Board, r
     }
   } by {
     route_stays_in_class(jumps, lattice, board, region[0], one)
+
+    // The same goes for the other region.
     route_stays_in_class(jumps, lattice, board, other_region[0], other)
     ends_can_move(lattice, region[0], one, other_region[0], other)
   }
