@@ -15,16 +15,28 @@ pub spec fn Distances.fits(self, size: Dimensions) -> Bool {
 }
 
 // How many squares have a distance so far.
-pub spec fn Distances.known_count(self) -> Int {
+pub spec fn Distances.known_count(self) -> Int { known_in(@rows) }
+
+spec fn known_in(rows: [List<Size?>]) -> Int {
   claim result >= 0
 
-  @rows.sum(row => row.count(distance => distance is not none))
+  rows.sum(row => row.count(distance => distance is not none))
 }
 
 // Only so many squares can have a distance, which is why a search ends.
 pub proof fn known_count_fits(distances: Distances, size: Dimensions) {
   require distances.fits(size)
   claim distances.known_count() <= size.width * size.height
+
+  // The prover can do without this step, but the proof that a route's search ends gets much slower.
+  known_fit_rows(distances.rows, size.width)
+}
+
+proof fn known_fit_rows(rows: [List<Size?>], width: Int) {
+  require every row in rows { row.size <= width }
+  claim known_in(rows) <= rows.size * width
+
+  if rows.size > 0 { known_fit_rows(rows[..rows.size - 1], width) }
 }
 
 // Each square with a distance is on the board, and is the start or is a jump past one that's closer
