@@ -28,6 +28,20 @@ test "route tells the edges from a divisibility reason" with scenarios {
   })
 }
 
+test "the README's camel" with scenarios {
+  with_tool(() => {
+    expect_answer("route camel --from a1 --to h8", "5 jumps: a1 b4 c1 d4 e7 h8")
+    expect_answer(
+      "route camel --from a1 --to a2",
+      """
+        a2 can never be reached from a1, on any board.
+        For every jump, x - y is a multiple of 2, but for the offset 0,1 it is -1.
+        """,
+      exit_code: 1,
+    )
+  })
+}
+
 test "route refuses a square that isn't on the board" with scenarios {
   with_tool(() => {
     expect_refusal("route knight --from i1 --to a1", "i1 isn't on the board")
