@@ -1,8 +1,8 @@
 // Sorts the squares of the endless board into classes that can't reach each other.
 import big { Integer }
-import ./board { Dimensions, Square }
+import ./board { Dimensions }
 import ./exact { divide, whole }
-import ./lattice { Lattice, Mix, has_difference, has_mix }
+import ./lattice { Lattice, has_difference, has_mix }
 import ./piece { Vector }
 import ./reach { Point, can_reach, point }
 

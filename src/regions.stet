@@ -6,7 +6,7 @@ import ./classes
 import ./distances { distances_from }
 import ./lattice { Lattice, has_difference }
 import ./piece { Vector }
-import ./reach { Point, can_reach, point }
+import ./reach { can_reach }
 import ./routes { are_connected, is_fewest }
 
 part proofs/regions
